@@ -1,0 +1,32 @@
+// The whole-number space that the duel is flown in. A cell is as tall as it is wide.
+
+// A place, or the offset between two places. The origin is on the ground, mid-chart.
+pub data Point { east: Int, north: Int, up: Int }
+
+pub fn Point.minus(self, other: Point) -> Point {
+  Point { east: @east - other.east, north: @north - other.north, up: @up - other.up }
+}
+
+pub fn Point.dot(self, other: Point) -> Int {
+  @east * other.east + @north * other.north + @up * other.up
+}
+
+// The points of the compass, clockwise, each with the step that it takes across the chart.
+pub table Heading | eastward: Int | northward: Int | letters: Str | arrow: Str {
+  north           | 0             | 1              | "N"          | "↑"
+  northeast       | 1             | 1              | "NE"         | "↗"
+  east            | 1             | 0              | "E"          | "→"
+  southeast       | 1             | -1             | "SE"         | "↘"
+  south           | 0             | -1             | "S"          | "↓"
+  southwest       | -1            | -1             | "SW"         | "↙"
+  west            | -1            | 0              | "W"          | "←"
+  northwest       | -1            | 1              | "NW"         | "↖"
+}
+
+// Turns clockwise by eighths of a circle, or counterclockwise if `eighths` is negative.
+pub fn Heading.turned(self, eighths: Int) -> Heading {
+  Heading.all[(Int(self) + eighths).floor_mod(8)]
+}
+
+expect Heading.north.turned(-1) == :northwest
+expect Heading.west.turned(4) == :east
