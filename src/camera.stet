@@ -1,0 +1,87 @@
+// The one test that decides whether a photograph counts. It takes two places, and can't tell
+// which pilot is at which.
+import ./grid { Heading, Point }
+import ./sky { Sky, chart_width, sunlight }
+
+// A rainbow is 42 degrees from its middle, and the square of that angle's cosine is 55 percent.
+pub const rim_percent = 55
+
+// `rain` is the nearest rain on the line of sight, beyond the rival.
+pub type Shot = outside_ring | no_rain | framed(rain: Point)
+
+// The angle between the line of sight and the sunlight is at most the rainbow's.
+pub spec fn lies_in_ring(sun: Heading, pilot: Point, rival: Point) -> Bool {
+  east = rival.east - pilot.east
+  north = rival.north - pilot.north
+  up = rival.up - pilot.up
+  light = sunlight(sun)
+  along = east * light.east + north * light.north + up * light.up
+  light_squared = light.east * light.east + light.north * light.north + light.up * light.up
+  along > 0 and 100 * along * along >= 55 * (east * east + north * north + up * up) * light_squared
+}
+
+pub fn is_in_ring(sun: Heading, pilot: Point, rival: Point) -> Bool {
+  claim result == lies_in_ring(sun, pilot, rival)
+
+  sight = rival.minus(pilot)
+  light = sunlight(sun)
+  along = sight.dot(light)
+  along > 0 and 100 * along * along >= rim_percent * sight.dot(sight) * light.dot(light)
+}
+
+// How far the line of sight moves along one axis while it moves `steps` cells along its longest.
+// Halves are rounded away from zero, so that no direction is favored.
+fn travel(offset: Int, longest: Int, steps: Int) -> Int {
+  require longest >= 1 and steps >= 1
+  claim (2 * (result * longest - offset * steps)).abs() <= longest
+  claim result * offset >= 0
+  claim if offset.abs() == longest { result * offset > 0 }
+
+  cells = (2 * offset.abs() * steps + longest) / (2 * longest)
+  if offset < 0 { -cells } else { cells }
+}
+
+// The cell that the line of sight passes through, `steps` cells beyond the rival.
+pub fn cell_behind(pilot: Point, rival: Point, steps: Int) -> Point {
+  require pilot != rival and steps >= 1
+  claim result.minus(rival).dot(rival.minus(pilot)) > 0
+
+  sight = rival.minus(pilot)
+  longest = max(sight.east.abs(), max(sight.north.abs(), sight.up.abs()))
+  Point {
+    east: rival.east + travel(sight.east, longest, steps),
+    north: rival.north + travel(sight.north, longest, steps),
+    up: rival.up + travel(sight.up, longest, steps),
+  }
+}
+
+pub fn shoot(sky: Sky, pilot: Point, rival: Point) -> Shot {
+  claim (result is :outside_ring) == not lies_in_ring(sky.sun, pilot, rival)
+  claim (result is :framed(_))
+    == (lies_in_ring(sky.sun, pilot, rival)
+      and any steps in 1..=chart_width { sky.is_raining(cell_behind(pilot, rival, steps)) })
+
+  // Rain that's in front of the rival, or only around it, never makes a photograph.
+  claim if result is :framed(rain) {
+    sky.is_raining(rain) and rain.minus(rival).dot(rival.minus(pilot)) > 0
+  }
+
+  if not is_in_ring(sky.sun, pilot, rival) { return :outside_ring }
+  for steps in 1..=chart_width {
+    cell = cell_behind(pilot, rival, steps)
+    if sky.is_raining(cell) { return :framed(cell) }
+  }
+
+  :no_rain
+}
+
+// A pilot who has the rival in the ring is safe from the rival's camera.
+pub proof fn only_one_is_framed(sun: Heading, one: Point, other: Point) {
+  claim not (lies_in_ring(sun, one, other) and lies_in_ring(sun, other, one))
+}
+
+// The ring goes wherever its pilot goes: only the offset between the planes matters.
+pub proof fn ring_moves_with_pilot(sun: Heading, a: Point, b: Point, c: Point, d: Point) {
+  require b.minus(a) == d.minus(c)
+  claim lies_in_ring(sun, a, b) == lies_in_ring(sun, c, d)
+}

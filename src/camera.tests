@@ -1,0 +1,76 @@
+import ./flight { Plane }
+import ./sky { Shower }
+
+fn at(east: Int, north: Int, up: Int) -> Point { Point { east, north, up } }
+
+// The sun is in the south, so rings face north. The rain covers the 3 by 3 cells around a center.
+fn rain_around(east: sky.ChartOffset, north: sky.ChartOffset) -> Sky {
+  Sky { sun: :south, wind: :east, showers: [Shower { east, north, radius: 1 }] }
+}
+
+test "a rival in the ring with rain behind it is framed" {
+  expect shoot(rain_around(0, 6), at(0, 0, 3), at(0, 2, 3)) == :framed(at(0, 5, 3))
+}
+
+test "rain in front of the rival, or off to one side, doesn't count" {
+  expect shoot(rain_around(0, 1), at(0, -2, 3), at(0, 4, 3)) == :no_rain
+  expect shoot(rain_around(2, 6), at(0, 0, 3), at(0, 2, 3)) == :no_rain
+}
+
+test "a rival at the far edge of a shower has none of it behind" {
+  expect shoot(rain_around(0, 3), at(0, 0, 3), at(0, 4, 3)) == :no_rain
+}
+
+test "the line of sight can meet the ground or the clouds before the rain" {
+  expect shoot(rain_around(0, 7), at(0, 0, 3), at(0, 2, 1)) == :no_rain
+  expect shoot(rain_around(0, 7), at(0, -3, 4), at(0, 0, 5)) == :no_rain
+}
+
+test "a rival toward the sun, overhead or in the same cell is outside the ring" {
+  rival = each(at(0, -2, 3), at(0, 0, 5), at(0, 0, 1), at(0, 0, 3))
+  expect shoot(rain_around(0, -5), at(0, 0, 3), rival) == :outside_ring
+}
+
+test "the whole-number ring is a real rainbow's, for every offset in the box" {
+  for sun in Heading.all {
+    light = sunlight(sun)
+    for east in -10..=10 {
+      for north in -10..=10 {
+        for up in -4..=4 {
+          sight = at(east, north, up)
+          if sight == at(0, 0, 0) { continue }
+          lengths = (F64(sight.dot(sight)) * F64(light.dot(light))).sqrt()
+          cosine = F64(sight.dot(light)) / lengths
+          if cosine > 42.0.to_radians().cos() { expect is_in_ring(sun, at(0, 0, 0), sight) }
+          if cosine < 42.2.to_radians().cos() { expect not is_in_ring(sun, at(0, 0, 0), sight) }
+        }
+      }
+    }
+  }
+}
+
+// Follows the line of sight in floats, much farther than the chart reaches.
+fn model_has_rain_behind(sky: Sky, pilot: Point, rival: Point) -> Bool {
+  from = [pilot.east, pilot.north, pilot.up]
+  to = [rival.east, rival.north, rival.up]
+  longest = [0, 1, 2].map(axis => (to[axis] - from[axis]).abs()).max() else panic("three axes")
+  for steps in 1..60 {
+    cell = [0, 1, 2].map(axis => {
+      offset = F64((to[axis] - from[axis]) * steps) / F64(longest)
+      to[axis] + (offset.round().to_int() else panic("the offset is small"))
+    })
+
+    if sky.is_raining(at(cell[0], cell[1], cell[2])) { return true }
+  }
+
+  false
+}
+
+test "rain is behind the rival just when a plain model says so" (sky: Sky, a: Plane, b: Plane) {
+  for sun in Heading.all {
+    shot = shoot(Sky { ..sky, sun }, a.place(), b.place())
+    if shot is not :outside_ring {
+      expect (shot is :framed(_)) == model_has_rain_behind(sky, a.place(), b.place())
+    }
+  }
+}
