@@ -1,0 +1,51 @@
+import ./sky { Shower }
+
+// The sun is in the south and the rain is in the north, and both planes are flying east.
+fn side_by_side(gap: Int) -> Duel {
+  plane = Plane { east: -2, north: -4, altitude: 3, heading: :east, speed: 2 }
+  Duel {
+    turn: 1,
+    sky: Sky { sun: :south, wind: :east, showers: [Shower { east: -1, north: 7, radius: 1 }] },
+    player: Pilot { plane },
+    computer: Pilot { plane: Plane { ..plane, north: gap - 4 } },
+  }
+}
+
+fn scores(duel: Duel) -> (Int, Int) { (duel.player.score, duel.computer.score) }
+
+test "a nearer rival is worth more" {
+  (gap, expected) = each((1, 3), (3, 3), (4, 2), (6, 2), (7, 1))
+  expect scores(side_by_side(gap).after(:straight, :straight)) == (expected, 0)
+  expect scores(side_by_side(gap).swapped().after(:straight, :straight)) == (0, expected)
+}
+
+test "a rival that maneuvers away in the same turn escapes the photograph" {
+  expect scores(side_by_side(3).after(:straight, :wingover)) == (0, 0)
+}
+
+test "the photograph is taken before the showers drift and the sun moves" {
+  duel = Duel { ..side_by_side(3), turn: 3 }
+  drifting_away = Duel { ..duel, sky: Sky { ..duel.sky, wind: :west } }
+  next = drifting_away.after(:straight, :straight)
+  expect scores(next) == (3, 0)
+  expect next.sky.sun == :southwest
+  expect next.sky.showers[0].east == -2
+}
+
+test "planes that meet in one cell pass without a photograph" {
+  next = side_by_side(4).after(:hard_left, :hard_right)
+  expect next.player.plane.place() == next.computer.plane.place()
+  expect scores(next) == (0, 0)
+}
+
+test "a duel lasts 24 turns" (seed: Int) {
+  var rng = random.new(seed)
+  var duel = Duel.start(edit rng), turns = 0
+  while not duel.is_over() {
+    duel = duel.after(:wingover, :wingover)
+    turns += 1
+  }
+
+  expect turns == 24
+  expect duel.sky.sun == :south
+}
