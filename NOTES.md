@@ -3,8 +3,9 @@
 ## Open questions
 SPEC.md is a brief, so these were decided here.
 - Is "within your ring" the colored band, or all that it encloses? All that it encloses.
-- What stops a pilot from parking on the sun's side, where no ring can reach? The planes have to
-  keep moving inside a box, and the sun works its way around the compass.
+- What stops a pilot from parking on the sun's side, where no ring can reach? Nothing did in one
+  long flight, and good pilots drew 0 to 0. So a duel is a series of short passes, and the pilots
+  take turns to start on that side.
 
 ## Rules that must always hold
 1. A photograph counts only when the rival is inside my ring with rain behind it, and then it

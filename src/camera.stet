@@ -1,7 +1,7 @@
 // The one test that decides whether a photograph counts. It takes two places, and can't tell
 // which pilot is at which.
-import ./grid { Heading, Point }
-import ./sky { Sky, chart_width, sunlight }
+import ./grid { Point }
+import ./sky { Sky, Sun, chart_width }
 
 // A rainbow is 42 degrees from its middle, and the square of that angle's cosine is 55 percent.
 pub const rim_percent = 55
@@ -10,21 +10,21 @@ pub const rim_percent = 55
 pub type Shot = outside_ring | no_rain | framed(rain: Point)
 
 // The angle between the line of sight and the sunlight is at most the rainbow's.
-pub spec fn lies_in_ring(sun: Heading, pilot: Point, rival: Point) -> Bool {
+pub spec fn lies_in_ring(sun: Sun, pilot: Point, rival: Point) -> Bool {
   east = rival.east - pilot.east
   north = rival.north - pilot.north
   up = rival.up - pilot.up
-  light = sunlight(sun)
+  light = sun.light()
   along = east * light.east + north * light.north + up * light.up
   light_squared = light.east * light.east + light.north * light.north + light.up * light.up
   along > 0 and 100 * along * along >= 55 * (east * east + north * north + up * up) * light_squared
 }
 
-pub fn is_in_ring(sun: Heading, pilot: Point, rival: Point) -> Bool {
+pub fn is_in_ring(sun: Sun, pilot: Point, rival: Point) -> Bool {
   claim result == lies_in_ring(sun, pilot, rival)
 
   sight = rival.minus(pilot)
-  light = sunlight(sun)
+  light = sun.light()
   along = sight.dot(light)
   along > 0 and 100 * along * along >= rim_percent * sight.dot(sight) * light.dot(light)
 }
@@ -76,12 +76,12 @@ pub fn shoot(sky: Sky, pilot: Point, rival: Point) -> Shot {
 }
 
 // A pilot who has the rival in the ring is safe from the rival's camera.
-pub proof fn only_one_is_framed(sun: Heading, one: Point, other: Point) {
+pub proof fn only_one_is_framed(sun: Sun, one: Point, other: Point) {
   claim not (lies_in_ring(sun, one, other) and lies_in_ring(sun, other, one))
 }
 
 // The ring goes wherever its pilot goes: only the offset between the planes matters.
-pub proof fn ring_moves_with_pilot(sun: Heading, a: Point, b: Point, c: Point, d: Point) {
+pub proof fn ring_moves_with_pilot(sun: Sun, a: Point, b: Point, c: Point, d: Point) {
   require b.minus(a) == d.minus(c)
   claim lies_in_ring(sun, a, b) == lies_in_ring(sun, c, d)
 }

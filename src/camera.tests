@@ -5,7 +5,7 @@ fn at(east: Int, north: Int, up: Int) -> Point { Point { east, north, up } }
 
 // The sun is in the south, so rings face north. The rain covers the 3 by 3 cells around a center.
 fn rain_around(east: sky.ChartOffset, north: sky.ChartOffset) -> Sky {
-  Sky { sun: :south, wind: :east, showers: [Shower { east, north, radius: 1 }] }
+  Sky { sun: :midday, wind: :east, showers: [Shower { east, north, radius: 1 }] }
 }
 
 test "a rival in the ring with rain behind it is framed" {
@@ -32,8 +32,8 @@ test "a rival toward the sun, overhead or in the same cell is outside the ring" 
 }
 
 test "the whole-number ring is a real rainbow's, for every offset in the box" {
-  for sun in Heading.all {
-    light = sunlight(sun)
+  for sun in Sun.all {
+    light = sun.light()
     for east in -10..=10 {
       for north in -10..=10 {
         for up in -4..=4 {
@@ -67,7 +67,7 @@ fn model_has_rain_behind(sky: Sky, pilot: Point, rival: Point) -> Bool {
 }
 
 test "rain is behind the rival just when a plain model says so" (sky: Sky, a: Plane, b: Plane) {
-  for sun in Heading.all {
+  for sun in Sun.all {
     shot = shoot(Sky { ..sky, sun }, a.place(), b.place())
     if shot is not :outside_ring {
       expect (shot is :framed(_)) == model_has_rain_behind(sky, a.place(), b.place())

@@ -28,5 +28,11 @@ pub fn Heading.turned(self, eighths: Int) -> Heading {
   Heading.all[(Int(self) + eighths).floor_mod(8)]
 }
 
+// The cell that's so far ahead of the chart's middle, and so far to the right, facing this way.
+pub fn Heading.cell(self, ahead: Int, right: Int) -> (Int, Int) {
+  (ahead * @eastward + right * @northward, ahead * @northward - right * @eastward)
+}
+
+expect Heading.east.cell(5, 2) == (5, -2)
 expect Heading.north.turned(-1) == :northwest
 expect Heading.west.turned(4) == :east

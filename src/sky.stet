@@ -10,8 +10,20 @@ pub const chart_width = 2 * chart_reach + 1
 // Rain falls from this altitude to the ground.
 pub const cloud_base = 6
 
-const shower_count = 4
-const turns_per_sun_point = 3
+// `away` is the direction opposite the sun, which is the way that every ring faces.
+pub table Sun | away: Heading {
+  morning     | :west
+  midday      | :north
+  evening     | :east
+}
+
+pub fn Sun.toward(self) -> Heading { @away.turned(4) }
+
+// The way that sunlight travels, which is the way to the middle of every pilot's ring. The sun is
+// about 18 degrees up.
+pub fn Sun.light(self) -> Point {
+  Point { east: 3 * @away.eastward, north: 3 * @away.northward, up: -1 }
+}
 
 pub type ChartOffset = Int where -chart_reach <= it <= chart_reach
 pub type Radius = Int where 1 <= it <= 2
@@ -31,20 +43,24 @@ fn Shower.covers(self, east: ChartOffset, north: ChartOffset) -> Bool {
   across * across + along * along <= @radius * @radius + @radius
 }
 
-// `sun` is the direction that the sun is in, and `wind` is the way that the showers drift.
-pub data Sky { sun: Heading, wind: Heading, showers: List<Shower> }
+// `wind` is the way that the showers drift.
+pub data Sky { sun: Sun, wind: Heading, showers: List<Shower> }
 
-// Scatters showers that don't share a center.
-pub fn Sky.scattered(sun: Heading, edit rng: random.Rng) -> Sky {
-  var sky = Sky { sun, wind: Heading.all[rng.below(8)], showers: [] }
-  while sky.showers.size < shower_count {
-    east = rng.between(-chart_reach, chart_reach)
-    north = rng.between(-chart_reach, chart_reach)
-    if sky.is_raining(Point { east, north, up: 0 }) { continue }
-    sky.showers.push(Shower { east, north, radius: 1 + sky.showers.size % 2 })
+// A broken line of large showers lies opposite the sun, where it makes a backdrop with gaps to hide
+// in, and small ones lie among the planes. The wind blows along the line, so that it stays there.
+pub fn Sky.showery(sun: Sun, edit rng: random.Rng) -> Sky {
+  var showers = List<Shower>()
+  shift = rng.below(chart_width)
+  for along in [0, 6, 12] {
+    right = wrapped(shift + along)
+    (east, north) = sun.away.cell(rng.between(5, 6), right)
+    showers.push(Shower { east, north, radius: 2 })
+
+    (small_east, small_north) = sun.away.cell(rng.between(-4, 1), wrapped(right + rng.below(4)))
+    showers.push(Shower { east: small_east, north: small_north, radius: 1 })
   }
 
-  sky
+  Sky { sun, wind: sun.away.turned(if rng.below(2) == 0 { -2 } else { 2 }), showers }
 }
 
 pub fn Sky.is_raining(self, at: Point) -> Bool {
@@ -58,21 +74,10 @@ pub fn Sky.is_raining(self, at: Point) -> Bool {
   0 <= at.up <= cloud_base and @showers.any(shower => shower.covers(east, north))
 }
 
-// The way that sunlight travels, which is the way to the middle of every pilot's ring. The sun is
-// about 19 degrees up.
-pub fn sunlight(sun: Heading) -> Point {
-  run = if sun.eastward == 0 or sun.northward == 0 { 3 } else { 2 }
-  Point { east: -sun.eastward * run, north: -sun.northward * run, up: -1 }
-}
-
-// Counts the turns, including this one, that the sun stays where it is. The first turn is 1.
-pub fn turns_until_sun_moves(turn: Int) -> Int { (-turn).floor_mod(turns_per_sun_point) + 1 }
-
-// The sky for the turn that follows this one.
-pub fn Sky.after(self, turn: Int) -> Sky {
+// The sky one turn later.
+pub fn Sky.drifted(self) -> Sky {
   Sky {
-    sun: if turns_until_sun_moves(turn) == 1 { @sun.turned(1) } else { @sun },
-    wind: @wind,
+    ..self,
     showers: @showers.map(shower => Shower {
       ..shower,
       east: wrapped(shower.east + @wind.eastward),

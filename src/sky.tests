@@ -1,5 +1,5 @@
 fn one_shower(east: ChartOffset, radius: Radius) -> Sky {
-  Sky { sun: :south, wind: :east, showers: [Shower { east, north: 0, radius }] }
+  Sky { sun: :midday, wind: :east, showers: [Shower { east, north: 0, radius }] }
 }
 
 fn rain_row(sky: Sky, north: Int, up: Int = 0) -> Text {
@@ -26,26 +26,24 @@ test "rain falls from the clouds to the ground" {
 test "a shower drifts off one side and in at the other" {
   sky = one_shower(7, 1)
   expect rain_row(sky, 0) == "..............///"
-  expect rain_row(sky.after(1), 0) == "/..............//"
-  expect rain_row(sky.after(1).after(2), 0) == "//............../"
-}
-
-test "the sun moves one point clockwise after every third turn" {
-  var sky = one_shower(0, 1), points = List<Text>()
-  for turn in 1..=7 {
-    points.push(sky.sun.letters)
-    sky = sky.after(turn)
-  }
-
-  expect points.join(" ") == "S S S SW SW SW W"
+  expect rain_row(sky.drifted(), 0) == "/..............//"
+  expect rain_row(sky.drifted().drifted(), 0) == "//............../"
 }
 
 test "sunlight slants down and away from the sun" {
-  expect sunlight(:south) == Point { east: 0, north: 3, up: -1 }
-  expect sunlight(:northeast) == Point { east: -2, north: -2, up: -1 }
+  expect Sun.midday.toward() == :south
+  expect Sun.midday.light() == Point { east: 0, north: 3, up: -1 }
+  expect Sun.morning.light() == Point { east: -3, north: 0, up: -1 }
 }
 
-test "every seed scatters four showers" (seed: Int) {
+test "the large showers stay opposite the sun as they drift" (sun: Sun, seed: Int, turns: u8) {
   var rng = random.new(seed)
-  expect Sky.scattered(:south, edit rng).showers.map(shower => shower.radius) == [1, 2, 1, 2]
+  var sky = Sky.showery(sun, edit rng)
+  for _ in 0..Int(turns) { sky = sky.drifted() }
+
+  large = sky.showers.filter(shower => shower.radius == 2)
+  expect large.size == 3
+  for shower in large {
+    expect shower.east * sun.away.eastward + shower.north * sun.away.northward >= 5
+  }
 }

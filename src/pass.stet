@@ -1,14 +1,14 @@
-// The state of a duel, and how a pair of maneuvers changes it.
+// One pass through the box, and how a pair of maneuvers changes it.
 import random
 import ./camera { Shot }
 import ./flight { Maneuver, Plane }
 import ./grid { Point }
-import ./sky { Sky }
+import ./sky { Sky, Sun }
 
-// The sun goes around the compass once.
-pub const last_turn = 24
+// Passes are short, because by now both planes have reached the sun's side, where both are safe.
+pub const last_turn = 4
 
-// A duel that's over is one past its last turn.
+// A pass that's over is one past its last turn.
 pub type Turn = Int where 1 <= it <= last_turn + 1
 
 pub table Framing | points: Size | title: Str {
@@ -35,25 +35,30 @@ pub fn points(sky: Sky, pilot: Plane, rival: Plane) -> Size {
 pub data Pilot { plane: Plane, score: Size = 0 }
 
 // `turn` and `sky` are for the turn that's about to be flown.
-pub data Duel { turn: Turn, sky: Sky, player: Pilot, computer: Pilot }
+pub data Pass { turn: Turn, sky: Sky, player: Pilot, computer: Pilot }
   where player.score + computer.score <= Framing.close_up.points * (turn - 1)
 
-// The planes start head on, with the sun off their wings, and a coin decides who gets which side.
-pub fn Duel.start(edit rng: random.Rng) -> Duel {
-  west = Pilot { plane: Plane { east: -4, north: 0, altitude: 3, heading: :east, speed: 2 } }
-  east = Pilot { plane: Plane { ..west.plane, east: 4, heading: :west } }
-  duel = Duel { turn: 1, sky: Sky.scattered(:south, edit rng), player: west, computer: east }
-  if rng.below(2) == 0 { duel } else { duel.swapped() }
+// Sets up a pass in which the player has the sun's side, and so the better chances.
+pub fn Pass.start(sun: Sun, edit rng: random.Rng) -> Pass {
+  sky = Sky.showery(sun, edit rng)
+  player = Pilot { plane: enter(sun, -3, edit rng) }
+  Pass { turn: 1, sky, player, computer: Pilot { plane: enter(sun, 2, edit rng) } }
 }
 
-// The same duel, with each pilot in the other's seat.
-pub fn Duel.swapped(self) -> Duel { Duel { ..self, player: @computer, computer: @player } }
+// A plane enters across the light or away from the sun, so that it can't simply dash to safety.
+fn enter(sun: Sun, downsun: Int, edit rng: random.Rng) -> Plane {
+  (east, north) = sun.away.cell(downsun, rng.between(-1, 1))
+  Plane { east, north, altitude: 3, heading: sun.away.turned(rng.between(-2, 2)), speed: 2 }
+}
 
-pub fn Duel.is_over(self) -> Bool { @turn > last_turn }
+// The same pass, with each pilot in the other's seat.
+pub fn Pass.swapped(self) -> Pass { Pass { ..self, player: @computer, computer: @player } }
+
+pub fn Pass.is_over(self) -> Bool { @turn > last_turn }
 
 // Both planes move, then both cameras fire under the sky that the pilots were shown, and only then
 // does the weather move on.
-pub fn Duel.after(self, by_player: Maneuver, by_computer: Maneuver) -> Duel {
+pub fn Pass.after(self, by_player: Maneuver, by_computer: Maneuver) -> Pass {
   require not @is_over()
   proved require @player.plane.can_fly(by_player) and @computer.plane.can_fly(by_computer)
 
@@ -69,21 +74,21 @@ pub fn Duel.after(self, by_player: Maneuver, by_computer: Maneuver) -> Duel {
 
   // At most one pilot scores.
   claim result.player.score == @player.score or result.computer.score == @computer.score
-  claim result.turn == @turn + 1 and result.sky == @sky.after(@turn)
+  claim result.turn == @turn + 1 and result.sky == @sky.drifted()
 
   player = @player.plane.after(by_player)
   computer = @computer.plane.after(by_computer)
-  Duel {
+  Pass {
     turn: @turn + 1,
-    sky: @sky.after(@turn),
+    sky: @sky.drifted(),
     player: Pilot { plane: player, score: @player.score + points(@sky, player, computer) },
     computer: Pilot { plane: computer, score: @computer.score + points(@sky, computer, player) },
   }
 }
 
 // Neither seat has an edge: if the pilots trade seats and maneuvers, they trade results.
-pub proof fn seats_are_alike(duel: Duel, one: Maneuver, other: Maneuver) {
-  require not duel.is_over()
-  require duel.player.plane.can_fly(one) and duel.computer.plane.can_fly(other)
-  claim duel.swapped().after(other, one) == duel.after(one, other).swapped()
+pub proof fn seats_are_alike(pass: Pass, one: Maneuver, other: Maneuver) {
+  require not pass.is_over()
+  require pass.player.plane.can_fly(one) and pass.computer.plane.can_fly(other)
+  claim pass.swapped().after(other, one) == pass.after(one, other).swapped()
 }

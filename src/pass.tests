@@ -1,17 +1,17 @@
 import ./sky { Shower }
 
 // The sun is in the south and the rain is in the north, and both planes are flying east.
-fn side_by_side(gap: Int) -> Duel {
+fn side_by_side(gap: Int) -> Pass {
   plane = Plane { east: -2, north: -4, altitude: 3, heading: :east, speed: 2 }
-  Duel {
+  Pass {
     turn: 1,
-    sky: Sky { sun: :south, wind: :east, showers: [Shower { east: -1, north: 7, radius: 1 }] },
+    sky: Sky { sun: :midday, wind: :east, showers: [Shower { east: -1, north: 7, radius: 1 }] },
     player: Pilot { plane },
     computer: Pilot { plane: Plane { ..plane, north: gap - 4 } },
   }
 }
 
-fn scores(duel: Duel) -> (Int, Int) { (duel.player.score, duel.computer.score) }
+fn scores(pass: Pass) -> (Int, Int) { (pass.player.score, pass.computer.score) }
 
 test "a nearer rival is worth more" {
   (gap, expected) = each((1, 3), (3, 3), (4, 2), (6, 2), (7, 1))
@@ -23,12 +23,11 @@ test "a rival that maneuvers away in the same turn escapes the photograph" {
   expect scores(side_by_side(3).after(:straight, :wingover)) == (0, 0)
 }
 
-test "the photograph is taken before the showers drift and the sun moves" {
-  duel = Duel { ..side_by_side(3), turn: 3 }
-  drifting_away = Duel { ..duel, sky: Sky { ..duel.sky, wind: :west } }
+test "the photograph is taken before the showers drift" {
+  pass = side_by_side(3)
+  drifting_away = Pass { ..pass, sky: Sky { ..pass.sky, wind: :west } }
   next = drifting_away.after(:straight, :straight)
   expect scores(next) == (3, 0)
-  expect next.sky.sun == :southwest
   expect next.sky.showers[0].east == -2
 }
 
@@ -38,14 +37,14 @@ test "planes that meet in one cell pass without a photograph" {
   expect scores(next) == (0, 0)
 }
 
-test "a duel lasts 24 turns" (seed: Int) {
+test "a pass starts with the rival in the player's ring, and lasts 4 turns" (sun: Sun, seed: Int) {
   var rng = random.new(seed)
-  var duel = Duel.start(edit rng), turns = 0
-  while not duel.is_over() {
-    duel = duel.after(:wingover, :wingover)
+  var pass = Pass.start(sun, edit rng), turns = 0
+  expect camera.is_in_ring(sun, pass.player.plane.place(), pass.computer.plane.place())
+  while not pass.is_over() {
+    pass = pass.after(:wingover, :wingover)
     turns += 1
   }
 
-  expect turns == 24
-  expect duel.sky.sun == :south
+  expect turns == 4
 }
