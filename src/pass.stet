@@ -9,7 +9,7 @@ import ./sky { Sky, Sun }
 pub const last_turn = 4
 
 // A pass that's over is one past its last turn.
-pub type Turn = Int where 1 <= it <= last_turn + 1
+pub type TurnNumber = Int where 1 <= it <= last_turn + 1
 
 pub table Framing | points: Size | title: Str {
   close_up        | 3            | "close-up"
@@ -35,7 +35,7 @@ pub fn points(sky: Sky, pilot: Plane, rival: Plane) -> Size {
 pub data Pilot { plane: Plane, score: Size = 0 }
 
 // `turn` and `sky` are for the turn that's about to be flown.
-pub data Pass { turn: Turn, sky: Sky, player: Pilot, computer: Pilot }
+pub data Pass { turn: TurnNumber, sky: Sky, player: Pilot, computer: Pilot }
   where player.score + computer.score <= Framing.close_up.points * (turn - 1)
 
 // Sets up a pass in which the player has the sun's side, and so the better chances.

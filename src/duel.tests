@@ -1,0 +1,37 @@
+import ./computer { Skill }
+
+// A pilot with no skill picks at random.
+fn pick(now: Pass, skill: Skill?, edit rng: random.Rng) -> Maneuver {
+  if skill is some(level) { return computer.choose(now, level, edit rng) }
+  rng.choice(now.computer.plane.options()) else panic("there's always an option")
+}
+
+fn flown(seed: Int, player: Skill?, rival: Skill?) -> Duel {
+  var rng = random.new(seed)
+  var duel = Duel(edit rng), turns = 0
+  while duel.current() is some(at) {
+    now = duel.passes[at]
+    _ = duel.fly(at, pick(now.swapped(), player, edit rng), pick(now, rival, edit rng))
+    turns += 1
+  }
+
+  expect turns == 24
+  duel
+}
+
+test "the album adds up to the scores" (seed: Int) {
+  duel = flown(seed, none, none)
+  for seat in Seat.all {
+    photos = duel.album.filter(photo => photo.taker == seat)
+    expect photos.sum(photo => Int(photo.framing().points)) == duel.score(seat)
+  }
+}
+
+test "the computer beats a pilot who picks at random" {
+  duel = flown(each(1..=3), none, :rookie)
+  expect duel.score(:computer) > duel.score(:player)
+}
+
+test "good pilots still catch each other" {
+  expect flown(each(1..=3), :rookie, :rookie).album.size >= 4
+}
