@@ -44,7 +44,7 @@ pub data Plane {
   speed: Speed,
 } where is_in_box(east - heading.eastward, north - heading.northward)  // It has just flown from there.
 
-fn is_in_box(east: Int, north: Int) -> Bool {
+pub fn is_in_box(east: Int, north: Int) -> Bool {
   -box_reach <= east <= box_reach and -box_reach <= north <= box_reach
 }
 

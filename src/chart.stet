@@ -1,0 +1,58 @@
+// Draws the sky from above, with north at the top, and the planes' instruments.
+import ./camera
+import ./flight { Plane, ceiling }
+import ./grid { Point }
+import ./sky { Sky, chart_reach }
+
+const letters = "ABCDEFGHIJKLMNOPQ"
+
+// Names a cell by its column and row, from A1 in the northwest corner.
+pub fn cell_name(at: Point) -> Text { "{column_name(at.east)}{row_name(at.north)}" }
+
+fn column_name(east: Int) -> Char { Char(letters[east + chart_reach]) }
+fn row_name(north: Int) -> Int { chart_reach + 1 - north }
+
+pub const legend = "Y you   R rival   ☼ sun   ░ rain   o your ring   * your ring, with rain behind"
+
+// Each cell is two characters wide, so that the chart is about square. The ring is drawn where it
+// crosses the rival's altitude.
+pub fn draw(sky: Sky, player: Plane, rival: Plane) -> List<Text> {
+  var heading = "   "
+  for east in -chart_reach..=chart_reach { heading.add("{column_name(east)} ") }
+
+  var lines: List<Text> = [heading]
+  for north in reverse -chart_reach..chart_reach + 1 {
+    var line = "{row_name(north)}".pad_start(2) + " "
+    for east in -chart_reach..=chart_reach {
+      line.add(cell(sky, player, rival, Point { east, north, up: rival.altitude }))
+    }
+
+    lines.push(line)
+  }
+
+  lines
+}
+
+fn cell(sky: Sky, player: Plane, rival: Plane, at: Point) -> Text {
+  has_player = player.east == at.east and player.north == at.north
+  has_rival = rival.place() == at
+  if has_player and has_rival { return "YR" }
+  if has_player { return "Y{player.heading.arrow}" }
+  if has_rival { return "R{rival.heading.arrow}" }
+
+  weather = if sky.is_raining(at) { "░" } else { " " }
+  if (at.east, at.north) == sky.sun.toward().cell(chart_reach, 0) { return "☼{weather}" }
+  if not flight.is_in_box(at.east, at.north) { return weather.repeat(2) }
+  match camera.shoot(sky, player.place(), at) {
+    :framed(_) => "*{weather}"
+    :no_rain => "o{weather}"
+    :outside_ring => "·{weather}"
+  }
+}
+
+pub fn readout(name: Str, plane: Plane) -> Text {
+  gauge = "█".repeat(plane.altitude) + "·".repeat(ceiling - plane.altitude)
+  place = cell_name(plane.place()).pad_end(4)
+  heading = plane.heading.letters.pad_end(3)
+  "{name.pad_end(6)}{place} heading {heading} speed {plane.speed}   altitude {plane.altitude} {gauge}"
+}
