@@ -46,7 +46,7 @@ fn sun_advantage(now: Pass) -> Int {
   (5 * sight.dot(now.sky.sun.light())).clamp(-one_point / 2, one_point / 2)
 }
 
-pub fn choose(now: Pass, skill: Skill, edit rng: random.Rng) -> Maneuver {
+pub fn choose(now: Pass, skill: Skill, edit rng: random.Rng) -> Maneuver uses nothing {
   require not now.is_over()
   claim now.computer.plane.can_fly(result)
   claim result.slowest <= now.computer.plane.speed <= result.fastest

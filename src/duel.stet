@@ -81,7 +81,7 @@ pub fn Duel.score(self, seat: Seat) -> Int {
 }
 
 pub fn Duel.fly(edit self, at: Int, by_player: Maneuver, by_computer: Maneuver) -> Turn {
-  require 0 <= at < @passes.size and @current() == at
+  proved require @current() == at
   proved require @passes[at].player.plane.can_fly(by_player)
   proved require @passes[at].computer.plane.can_fly(by_computer)
   claim @passes[at] == (old @passes)[at].after(by_player, by_computer)

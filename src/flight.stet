@@ -51,11 +51,11 @@ pub fn is_in_box(east: Int, north: Int) -> Bool {
 pub fn Plane.place(self) -> Point { Point { east: @east, north: @north, up: @altitude } }
 
 pub table Refusal | text: Str {
-  too_slow        | "too slow"
-  too_fast        | "too fast"
-  too_low         | "too low"
-  too_high        | "too high"
-  out_of_box      | "leaves the box"
+  too_slow        | "you're too slow"
+  too_fast        | "you're too fast"
+  too_low         | "you're too low"
+  too_high        | "you're at the ceiling"
+  out_of_box      | "it would leave the box"
 }
 
 // A maneuver turns first, and then flies as many cells as the speed that it ends with.

@@ -1,0 +1,29 @@
+// What the player can type.
+import ./flight { Maneuver, Plane }
+
+pub type Command = fly(Maneuver) | quit
+pub type Mistake = unknown | refused(Maneuver, flight.Refusal)
+
+// Takes a maneuver's key or its whole name, in either case and with any spacing.
+pub fn parse(line: [u8], plane: Plane) -> Command {
+  claim if succeeds and result is :fly(maneuver) { plane.can_fly(maneuver) }
+
+  text = line.utf8() else fail Mistake.unknown
+  words = text.lower_ascii().words().list().join(" ")
+  if words == "q" or words == "quit" { return :quit }
+  :fly(open_maneuver(words, plane))
+}
+
+fn open_maneuver(name: Str, plane: Plane) -> Maneuver {
+  maneuver = Maneuver.all.first_where(each => each.key == name or each.title == name)
+    else fail Mistake.unknown
+  if plane.refusal(maneuver) is some(reason) { fail Mistake.refused(maneuver, reason) }
+  maneuver
+}
+
+pub fn Mistake.advice(self) -> Text {
+  match self {
+    :unknown => "That isn't a maneuver. Type a key from the menu, such as w."
+    :refused(maneuver, reason) => "You can't fly \"{maneuver.title}\" now: {reason.text}."
+  }
+}

@@ -1,0 +1,76 @@
+// These tests run the real main on a simulated machine.
+import server/scenarios { run_command }
+
+// A wingover can always be flown, so this gets through a whole duel.
+const wingovers = "w\n".repeat(24)
+
+fn lines_starting(output: Str, prefix: Str) -> List<Text> {
+  output.lines().filter(line => line.starts_with(prefix)).map(line => "{line}")
+}
+
+fn play(arguments: Str, input: [u8]) -> Text {
+  run = run_command(arguments, input: input)
+  expect run.exit_code == 0 and run.stderr == ""
+  run.stdout
+}
+
+fn with_game(scene: fn()) { scenarios.run(main, autostart: false, scene) }
+
+test "a duel is six passes of four turns, and then a verdict" with scenarios {
+  with_game(() => {
+    output = play("--seed 1", wingovers)
+    expect lines_starting(output, "== Pass").size == 24
+    expect lines_starting(output, "== Pass 6 of 6, turn 4 of 4").size == 1
+    expect lines_starting(output, "The rival wins, ").size == 1
+  })
+}
+
+test "the rival's maneuver doesn't depend on the player's" with scenarios {
+  arguments = "--seed {each(1..=3)} --rival {each("rookie", "ace")}"
+  with_game(() => {
+    expected = lines_starting(play(arguments, "w\n"), "Rival: ")
+    expect expected.size == 1
+    for key in ["s", "hl", "hr", "c"] {
+      expect lines_starting(play(arguments, "{key}\n"), "Rival: ") == expected
+    }
+  })
+}
+
+test "the rival's maneuver isn't shown before the player has picked" with scenarios {
+  with_game(() => { expect not play("--seed 1", "").contains("Rival: ") })
+}
+
+test "a mistake doesn't cost a turn or change the rival's mind" with scenarios {
+  with_game(() => {
+    clumsy = play("--seed 1", concat(["barrel roll\n\n", [0xff, '\n'], "o\n", wingovers]))
+    expect lines_starting(clumsy, "That isn't a maneuver.").size == 3
+    expect lines_starting(clumsy, "You can't")
+      == ["You can't fly \"half loop\" now: you're too slow."]
+    steady = play("--seed 1", wingovers)
+    for prefix in ["You: ", "Rival: ", "The rival wins"] {
+      expect lines_starting(clumsy, prefix) == lines_starting(steady, prefix)
+    }
+  })
+}
+
+test "quitting, or the end of the input, ends the duel with no winner" with scenarios {
+  input = each("w\nquit\nw\n", "w\nq\n", "w")
+  with_game(() => {
+    output = play("--seed 1", input)
+    expect lines_starting(output, "You: ").size == 1
+    expect output.contains("You land early.") and not output.contains("wins")
+  })
+}
+
+test "the seed that's printed repeats the duel" with scenarios {
+  with_game(() => {
+    first = play("", "w\nw\n")
+    (_, some(seed)) = first.cut_text("--seed ") else panic("the seed is printed")
+    expect play("--seed {seed.trim()}", "w\nw\n") == first
+  })
+}
+
+test "a bad option is refused" with scenarios {
+  arguments = each("--rival baron", "--seed -1", "--seed x")
+  with_game(() => { expect run_command(arguments).exit_code == 2 })
+}

@@ -1,0 +1,103 @@
+// The text that the player reads before and after each turn.
+import ./camera { Shot }
+import ./chart
+import ./duel { Duel, Turn }
+import ./pass { Pass }
+
+const chart_columns = 39
+
+// The chart with the menu beside it, and the instruments below.
+pub fn board(game: Duel, at: Int) -> Text {
+  now = game.passes[at]
+  title = "Pass {at + 1} of {game.passes.size}, turn {now.turn} of {pass.last_turn}"
+  weather = "{now.sky.sun.name} sun in the {now.sky.sun.toward().name}"
+  lines: List<Text> = ["== {title}: {weather}, rain drifting {now.sky.wind.name} =="]
+    + side_by_side(chart.draw(now.sky, now.player.plane, now.computer.plane), menu(now))
+    + [
+      "{chart.legend}",
+      chart.readout("You", now.player.plane) + "   score {game.score(:player)}",
+      chart.readout("Rival", now.computer.plane) + "   score {game.score(:computer)}",
+    ]
+  lines.join("\n")
+}
+
+fn side_by_side(left: [Text], right: [Text]) -> List<Text> {
+  require right.size <= left.size
+
+  List.filled_by(left.size, row => {
+    line = if right.get(row) is some(beside) {
+      left[row].pad_end(chart_columns) + beside
+    } else {
+      left[row]
+    }
+
+    "{line.trim_end()}"
+  })
+}
+
+// Lists what the player can fly. `snap` and `risk` count the rival's maneuvers against which it
+// would take a photograph, or be photographed.
+fn menu(now: Pass) -> List<Text> {
+  replies = now.computer.plane.options()
+  var lines: List<Text> = ["key maneuver      to  alt spd snap risk"]
+  for maneuver in now.player.plane.options() {
+    to = now.player.plane.after(maneuver)
+    takers = replies.filter_map(reply => duel.foresee(now, maneuver, reply).photo?.taker)
+    lines.push(
+      maneuver.key.pad_end(4)
+        + maneuver.title.pad_end(14)
+        + chart.cell_name(to.place()).pad_end(5)
+        + "{to.altitude}   {to.speed} "
+        + tally(takers.count(taker => taker == :player))
+        + tally(takers.count(taker => taker == :computer))
+    )
+  }
+
+  lines + ["", "The rival has {replies.size.with_noun("maneuver", "maneuvers")} to pick from."]
+}
+
+fn tally(count: Int) -> Text {
+  (if count == 0 { "-" } else { "{count}" }).pad_start(5)
+}
+
+// Reveals both maneuvers, and says what the cameras saw.
+pub fn report(turn: Turn) -> Text {
+  var lines: List<Text> = [flown("You", turn.player), flown("Rival", turn.computer)]
+  if turn.photo is some(photo) {
+    who = if photo.taker is :player {
+      "You photograph the rival"
+    } else {
+      "The rival photographs you"
+    }
+
+    worth = photo.framing().points.with_noun("point", "points")
+    backdrop = "against the rain at {chart.cell_name(photo.rain)}"
+    lines.push("CLICK! {who} {backdrop}: a {photo.framing().title}, {worth}.")
+  } else {
+    lines.push("{miss(turn.player.shot, turn.computer.shot)}")
+  }
+
+  lines.join("\n")
+}
+
+fn flown(name: Str, move: duel.Move) -> Text {
+  place = chart.cell_name(move.plane.place())
+  "{name}: {move.maneuver.title}, to {place} at altitude {move.plane.altitude}."
+}
+
+fn miss(by_player: Shot, by_computer: Shot) -> Str {
+  if by_player is :no_rain {
+    return "No photograph. The rival was in your ring, but with no rain behind."
+  }
+
+  if by_computer is :no_rain {
+    return "No photograph. You were in the rival's ring, but with no rain behind."
+  }
+
+  "No photograph. Neither of you was in the other's ring."
+}
+
+pub fn verdict(yours: Int, theirs: Int) -> Text {
+  if yours > theirs { return "You win, {yours} to {theirs}!" }
+  if yours < theirs { "The rival wins, {theirs} to {yours}." } else { "It's a draw, {yours} all." }
+}
