@@ -67,7 +67,7 @@ fn main() -> u8 {
     if not play_turn(edit game, at, options.rival, edit rng, edit input) { break }
   }
 
-  Console.print("")
+  Console.print("\n{screen.album(game.album)}\n")
   if game.current() is none {
     Console.print(screen.verdict(game.score(:player), game.score(:computer)))
   } else {

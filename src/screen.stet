@@ -1,10 +1,14 @@
 // The text that the player reads before and after each turn.
+import unicode/wrapping
 import ./camera { Shot }
+import ./caption
 import ./chart
-import ./duel { Duel, Turn }
+import ./duel { Duel, Photo, Turn }
 import ./pass { Pass }
 
+const screen_columns = 80
 const chart_columns = 39
+const print_columns = 28
 
 // The chart with the menu beside it, and the instruments below.
 pub fn board(game: Duel, at: Int) -> Text {
@@ -12,7 +16,11 @@ pub fn board(game: Duel, at: Int) -> Text {
   title = "Pass {at + 1} of {game.passes.size}, turn {now.turn} of {pass.last_turn}"
   weather = "{now.sky.sun.name} sun in the {now.sky.sun.toward().name}"
   lines: List<Text> = ["== {title}: {weather}, rain drifting {now.sky.wind.name} =="]
-    + side_by_side(chart.draw(now.sky, now.player.plane, now.computer.plane), menu(now))
+    + side_by_side(
+      chart.draw(now.sky, now.player.plane, now.computer.plane),
+      chart_columns,
+      menu(now),
+    )
     + [
       "{chart.legend}",
       chart.readout("You", now.player.plane) + "   score {game.score(:player)}",
@@ -21,18 +29,22 @@ pub fn board(game: Duel, at: Int) -> Text {
   lines.join("\n")
 }
 
-fn side_by_side(left: [Text], right: [Text]) -> List<Text> {
+fn side_by_side(left: [Text], left_columns: Size, right: [Text]) -> List<Text> {
   require right.size <= left.size
 
   List.filled_by(left.size, row => {
     line = if right.get(row) is some(beside) {
-      left[row].pad_end(chart_columns) + beside
+      left[row].pad_end(left_columns) + beside
     } else {
       left[row]
     }
 
     "{line.trim_end()}"
   })
+}
+
+fn wrap(text: Str, columns: Int) -> List<Text> {
+  wrapping.at_spaces(text, F64(columns), part => F64(part.char_count()))
 }
 
 // Lists what the player can fly. `snap` and `risk` count the rival's maneuvers against which it
@@ -73,6 +85,8 @@ pub fn report(turn: Turn) -> Text {
     worth = photo.framing().points.with_noun("point", "points")
     backdrop = "against the rain at {chart.cell_name(photo.rain)}"
     lines.push("CLICK! {who} {backdrop}: a {photo.framing().title}, {worth}.")
+    words = wrap("\"{caption.words(photo)}\"", screen_columns - print_columns)
+    lines += side_by_side(caption.print(photo), print_columns, ["", "", ""] + words)
   } else {
     lines.push("{miss(turn.player.shot, turn.computer.shot)}")
   }
@@ -95,6 +109,22 @@ fn miss(by_player: Shot, by_computer: Shot) -> Str {
   }
 
   "No photograph. Neither of you was in the other's ring."
+}
+
+// The captions of the photographs that counted, in the order that they were taken.
+pub fn album(photos: [Photo]) -> Text {
+  if photos.is_empty() { return "The album is empty." }
+
+  var lines: List<Text> = ["== The album =="]
+  for photo in photos {
+    taker = if photo.taker is :player { "You" } else { "Rival" }
+    label = "{taker.pad_end(6)}+{photo.framing().points}  {photo.sun.name.pad_end(9)}"
+    for index, words in wrap(caption.words(photo), screen_columns - label.size) {
+      lines.push((if index == 0 { label } else { " ".repeat(label.size) }) + words)
+    }
+  }
+
+  lines.join("\n")
 }
 
 pub fn verdict(yours: Int, theirs: Int) -> Text {

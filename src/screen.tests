@@ -21,9 +21,16 @@ test "the report reveals both maneuvers, and who scored" {
     You: full throttle, to I8 at altitude 5.
     Rival: wingover, to I5 at altitude 5.
     CLICK! You photograph the rival against the rain at I3: a close-up, 3 points.
+    ░░░░░░░.-=======-.░░░░░░░
+    ░░░░.='           '=.░░░░
+    ░░░/     ──╤O╤──     \\░░░
+    ░░(                   )░░   "Cartwheeling on one wingtip, high in the ring, with
+    ░░░\\                 /░░░   every raindrop lit."
+    ░░░░'=.           .='░░░░
+    ░░░░░░░'-=======-'░░░░░░░
     """
   expect report(duel.foresee(chase.swapped(), :wingover, :wingover))
-    .ends_with("CLICK! The rival photographs you against the rain at I3: a long shot, 1 point.")
+    .contains("CLICK! The rival photographs you against the rain at I3: a long shot, 1 point.")
 }
 
 test "the report says why there's no photograph" {
@@ -42,6 +49,21 @@ test "the board fits a terminal of 80 by 24" (seed: Int) {
     lines = board(game, at).lines().map(line => line.char_count())
     expect lines.size <= 23 and lines.all(width => width <= 80)
   }
+}
+
+test "the album lists each photograph with its taker and its points" {
+  turns = [
+    duel.foresee(chase, :throttle, :wingover),
+    duel.foresee(chase.swapped(), :wingover, :wingover),
+  ]
+  expect album(turns.filter_map(turn => turn.photo)) == """
+    == The album ==
+    You   +3  midday   Cartwheeling on one wingtip, high in the ring, with every
+                       raindrop lit.
+    Rival +1  midday   Cartwheeling on one wingtip, high in the ring, with every
+                       raindrop lit.
+    """
+  expect album([]) == "The album is empty."
 }
 
 test "the higher score wins" {
