@@ -1,16 +1,19 @@
 // What the player can type.
 import ./flight { Maneuver, Plane }
 
-pub type Command = fly(Maneuver) | quit
+pub type Command = fly(Maneuver) | look(Maneuver) | redraw | help | quit
 pub type Mistake = unknown | refused(Maneuver, flight.Refusal)
 
 // Takes a maneuver's key or its whole name, in either case and with any spacing.
 pub fn parse(line: [u8], plane: Plane) -> Command {
-  claim if succeeds and result is :fly(maneuver) { plane.can_fly(maneuver) }
+  claim if succeeds and result is :fly(maneuver) | :look(maneuver) { plane.can_fly(maneuver) }
 
   text = line.utf8() else fail Mistake.unknown
   words = text.lower_ascii().words().list().join(" ")
   if words == "q" or words == "quit" { return :quit }
+  if words == "?" or words == "help" { return :help }
+  if words == "look" { return :redraw }
+  if words.strip_prefix("look ") is some(name) { return :look(open_maneuver(name, plane)) }
   :fly(open_maneuver(words, plane))
 }
 
@@ -23,7 +26,7 @@ fn open_maneuver(name: Str, plane: Plane) -> Maneuver {
 
 pub fn Mistake.advice(self) -> Text {
   match self {
-    :unknown => "That isn't a maneuver. Type a key from the menu, such as w."
+    :unknown => "That isn't a maneuver. Type a key from the menu, such as w, or help."
     :refused(maneuver, reason) => "You can't fly \"{maneuver.title}\" now: {reason.text}."
   }
 }

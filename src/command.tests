@@ -11,6 +11,13 @@ test "every maneuver that's open can be typed" (plane: Plane) {
   }
 }
 
+test "there are commands that don't fly" {
+  expect parse("Look  hard left", slow) == :look(:hard_left)
+  expect parse("look c", slow) fails :refused(:climb, :too_slow)
+  expect parse("look", slow) == :redraw
+  expect parse(each("?", "help"), slow) == :help
+}
+
 test "anything else is a mistake" {
   expect parse(each("", "hard", "l r", "é"), slow) fails :unknown
   expect parse([0xff], slow) fails :unknown

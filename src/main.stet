@@ -2,11 +2,11 @@
 import cli
 import io
 import random
+import ./briefing
 import ./command
 import ./computer { Skill }
 import ./duel { Duel }
 import ./flight { Maneuver }
-import ./pass { Pass }
 import ./screen
 
 // A flying duel in which you photograph your rival inside your own rainbow.
@@ -18,11 +18,13 @@ data Options {
 Options is cli.Cli { rival as "--rival" }
 
 // Asks until the player names a maneuver that can be flown. Returns none if the player leaves.
-fn ask(now: Pass, edit input: io.Reader) -> Maneuver? {
-  claim if succeeds and result is some(maneuver) { now.player.plane.can_fly(maneuver) }
+fn ask(game: Duel, at: Int, edit input: io.Reader) -> Maneuver? {
+  claim if succeeds and result is some(maneuver) { game.passes[at].player.plane.can_fly(maneuver) }
 
+  now = game.passes[at]
+  Console.print("\n{screen.board(game, at)}")
   loop {
-    Console.print("Your maneuver? (or: quit)")
+    Console.print("Your maneuver? (or: look KEY, help, quit)")
     line = try input.read_line()
     order = command.parse(line, now.player.plane) catch mistake {
       Console.print(mistake.advice())
@@ -31,6 +33,9 @@ fn ask(now: Pass, edit input: io.Reader) -> Maneuver? {
 
     match order {
       :fly(maneuver) => return maneuver
+      :look(maneuver) => Console.print("\n{screen.preview(now, maneuver)}")
+      :redraw => Console.print("\n{screen.board(game, at)}")
+      :help => Console.print("\n{briefing.help()}")
       :quit => return none
     }
   }
@@ -47,13 +52,12 @@ fn play_turn(
   proved require game.current() == at
 
   // The computer commits before the player is asked, and never gets to think again.
-  claim before ask(_, _) { computer.choose returned _ }
+  claim before ask(_, _, _) { computer.choose returned _ }
   claim computer.choose.calls.size <= 1
   claim before Duel.fly(by_computer: flown) { computer.choose returned flown }
 
   secret = computer.choose(game.passes[at], skill, edit rng)
-  Console.print("\n{screen.board(game, at)}")
-  maneuver = ask(game.passes[at], edit input) else return false
+  maneuver = ask(game, at, edit input) else return false
   Console.print("\n{screen.report(game.fly(at, maneuver, secret))}")
   true
 }
@@ -63,7 +67,9 @@ fn main() -> u8 {
   seed = options.seed else u64(Random.below(1_000_000))
   var rng = random.new(seed), input = io.stdin()
   var game = Duel(edit rng)
+  Console.print(briefing.welcome)
   while game.current() is some(at) {
+    if game.passes[at].turn == 1 { Console.print("\n{briefing.new_pass(at)}") }
     if not play_turn(edit game, at, options.rival, edit rng, edit input) { break }
   }
 

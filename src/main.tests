@@ -53,6 +53,18 @@ test "a mistake doesn't cost a turn or change the rival's mind" with scenarios {
   })
 }
 
+test "looking and asking for help don't cost a turn or change the rival's mind" with scenarios {
+  with_game(() => {
+    curious = play("--seed 1", "help\nlook w\nlook\n" + wingovers)
+    expect curious.contains("  o   half loop      at speed 3\n")
+    expect lines_starting(curious, "== If you fly").size == 1
+    expect lines_starting(curious, "== Pass 1 of 6, turn 1").size == 2
+    expect lines_starting(curious, "Rival: ")
+      == lines_starting(play("--seed 1", wingovers), "Rival: ")
+    expect curious.lines().all(line => line.char_count() <= 80)
+  })
+}
+
 test "quitting, or the end of the input, ends the duel with no winner" with scenarios {
   input = each("w\nquit\nw\n", "w\nq\n", "w")
   with_game(() => {

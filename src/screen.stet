@@ -4,6 +4,7 @@ import ./camera { Shot }
 import ./caption
 import ./chart
 import ./duel { Duel, Photo, Turn }
+import ./flight { Maneuver }
 import ./pass { Pass }
 
 const screen_columns = 80
@@ -72,9 +73,41 @@ fn tally(count: Int) -> Text {
   (if count == 0 { "-" } else { "{count}" }).pad_start(5)
 }
 
+// Shows the ring from where a maneuver would end, and how it fares against each of the rival's.
+pub fn preview(now: Pass, maneuver: Maneuver) -> Text {
+  proved require now.player.plane.can_fly(maneuver)
+
+  var outcomes: List<Text> = ["if the rival flies  alt  then"]
+  for reply in now.computer.plane.options() {
+    turn = duel.foresee(now, maneuver, reply)
+    to = turn.computer.plane
+    outcomes.push(
+      reply.title.pad_end(15)
+        + chart.cell_name(to.place()).pad_end(6)
+        + "{to.altitude}   {outcome(turn)}"
+    )
+  }
+
+  drawn = chart.draw(now.sky, now.player.plane.after(maneuver), now.computer.plane)
+  lines: List<Text> =
+    ["== If you fly \"{maneuver.title}\" =="] + side_by_side(drawn, chart_columns, outcomes)
+  lines.join("\n")
+}
+
+fn outcome(turn: Turn) -> Text {
+  if turn.photo is some(photo) { return "{name(photo.taker)} +{photo.framing().points}" }
+
+  if turn.player.shot is :no_rain or turn.computer.shot is :no_rain { "no rain" } else { "-" }
+}
+
+table name(seat: duel.Seat) -> Str {
+  :player   => "You"
+  :computer => "Rival"
+}
+
 // Reveals both maneuvers, and says what the cameras saw.
 pub fn report(turn: Turn) -> Text {
-  var lines: List<Text> = [flown("You", turn.player), flown("Rival", turn.computer)]
+  var lines: List<Text> = [flown(:player, turn.player), flown(:computer, turn.computer)]
   if turn.photo is some(photo) {
     who = if photo.taker is :player {
       "You photograph the rival"
@@ -94,9 +127,9 @@ pub fn report(turn: Turn) -> Text {
   lines.join("\n")
 }
 
-fn flown(name: Str, move: duel.Move) -> Text {
+fn flown(seat: duel.Seat, move: duel.Move) -> Text {
   place = chart.cell_name(move.plane.place())
-  "{name}: {move.maneuver.title}, to {place} at altitude {move.plane.altitude}."
+  "{name(seat)}: {move.maneuver.title}, to {place} at altitude {move.plane.altitude}."
 }
 
 fn miss(by_player: Shot, by_computer: Shot) -> Str {
@@ -117,8 +150,7 @@ pub fn album(photos: [Photo]) -> Text {
 
   var lines: List<Text> = ["== The album =="]
   for photo in photos {
-    taker = if photo.taker is :player { "You" } else { "Rival" }
-    label = "{taker.pad_end(6)}+{photo.framing().points}  {photo.sun.name.pad_end(9)}"
+    label = "{name(photo.taker).pad_end(6)}+{photo.framing().points}  {photo.sun.name.pad_end(9)}"
     for index, words in wrap(caption.words(photo), screen_columns - label.size) {
       lines.push((if index == 0 { label } else { " ".repeat(label.size) }) + words)
     }

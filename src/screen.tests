@@ -16,6 +16,18 @@ test "the menu counts the chances and the risks of each maneuver" {
   expect menu(chase.swapped())[1] == "w   wingover      I5   5   1     -    8"
 }
 
+test "a preview moves the player's ring, and lists the rival's replies" {
+  lines = preview(chase, :throttle).lines().map(line => "{line}")
+  expect lines[2].ends_with("wingover       I5    5   You +3")
+  expect lines[9].starts_with(" 8       · · · · · Y↑")
+
+  hiding = preview(chase.swapped(), :wingover)
+  expect hiding.contains("straight       I9    5   Rival +2")
+  expect hiding.contains("dive left      F8    4   -")
+  dry = Pass { ..chase, sky: Sky { ..chase.sky, showers: [] } }
+  expect preview(dry, :throttle).contains("wingover       I5    5   no rain")
+}
+
 test "the report reveals both maneuvers, and who scored" {
   expect report(duel.foresee(chase, :throttle, :wingover)) == """
     You: full throttle, to I8 at altitude 5.
