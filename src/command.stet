@@ -8,13 +8,17 @@ pub type Mistake = unknown | refused(Maneuver, flight.Refusal)
 pub fn parse(line: [u8], plane: Plane) -> Command {
   claim if succeeds and result is :fly(maneuver) | :look(maneuver) { plane.can_fly(maneuver) }
 
+  if is_quit(line) { return :quit }
   text = line.utf8() else fail Mistake.unknown
   words = text.lower_ascii().words().list().join(" ")
-  if words == "q" or words == "quit" { return :quit }
   if words == "?" or words == "help" { return :help }
   if words == "look" { return :redraw }
   if words.strip_prefix("look ") is some(name) { return :look(open_maneuver(name, plane)) }
   :fly(open_maneuver(words, plane))
+}
+
+pub fn is_quit(line: [u8]) -> Bool {
+  line.trim().equals_no_case_ascii("q") or line.trim().equals_no_case_ascii("quit")
 }
 
 fn open_maneuver(name: Str, plane: Plane) -> Maneuver {

@@ -2,10 +2,11 @@
 import cli
 import io
 import random
+import unix { Terminal }
 import ./briefing
 import ./command
 import ./computer { Skill }
-import ./duel { Duel }
+import ./duel { Duel, Turn }
 import ./flight { Maneuver }
 import ./screen
 
@@ -41,14 +42,22 @@ fn ask(game: Duel, at: Int, edit input: io.Reader) -> Maneuver? {
   }
 }
 
+// The chart fills a small terminal, so this gives the player time to read what came before it.
 // Returns false if the player leaves.
+fn pause(edit input: io.Reader) -> Bool {
+  if not Terminal.is_terminal(:input) { return true }
+  Console.print("(Press Enter.)")
+  input.read_line() is some(line) and not command.is_quit(line)
+}
+
+// Returns none if the player leaves.
 fn play_turn(
   edit game: Duel,
   at: Int,
   skill: Skill,
   edit rng: random.Rng,
   edit input: io.Reader,
-) -> Bool {
+) -> Turn? {
   proved require game.current() == at
 
   // The computer commits before the player is asked, and never gets to think again.
@@ -57,20 +66,23 @@ fn play_turn(
   claim before Duel.fly(by_computer: flown) { computer.choose returned flown }
 
   secret = computer.choose(game.passes[at], skill, edit rng)
-  maneuver = ask(game, at, edit input) else return false
-  Console.print("\n{screen.report(game.fly(at, maneuver, secret))}")
-  true
+  maneuver = try ask(game, at, edit input)
+  game.fly(at, maneuver, secret)
 }
 
 fn main() -> u8 {
   options = cli.read<Options>("rainbow") catch e { return cli.report(e) }
   seed = options.seed else u64(Random.below(1_000_000))
   var rng = random.new(seed), input = io.stdin()
-  var game = Duel(edit rng)
+  var game = Duel(edit rng), has_new_photo = false
   Console.print(briefing.welcome)
   while game.current() is some(at) {
-    if game.passes[at].turn == 1 { Console.print("\n{briefing.new_pass(at)}") }
-    if not play_turn(edit game, at, options.rival, edit rng, edit input) { break }
+    is_new_pass = game.passes[at].turn == 1
+    if is_new_pass { Console.print("\n{briefing.new_pass(at)}") }
+    if (is_new_pass or has_new_photo) and not pause(edit input) { break }
+    turn = play_turn(edit game, at, options.rival, edit rng, edit input) else break
+    Console.print("\n{screen.report(turn)}")
+    has_new_photo = turn.photo is not none
   }
 
   Console.print("\n{screen.album(game.album)}\n")

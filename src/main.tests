@@ -1,5 +1,5 @@
 // These tests run the real main on a simulated machine.
-import server/scenarios { run_command }
+import server/scenarios { HostProcess, becomes_true, run_command, start_command }
 
 // A wingover can always be flown, so this gets through a whole duel.
 const wingovers = "w\n".repeat(24)
@@ -71,6 +71,24 @@ test "quitting, or the end of the input, ends the duel with no winner" with scen
     output = play("--seed 1", input)
     expect lines_starting(output, "You: ").size == 1
     expect output.contains("You land early.") and not output.contains("wins")
+  })
+}
+
+fn expect_prompt(game: HostProcess, prompt: Str) {
+  expect becomes_true(1s, () => game.terminal_output().trim_end().ends_with(prompt))
+}
+
+test "at a terminal, it waits after the briefing and after a photograph" with scenarios {
+  with_game(() => {
+    game = start_command("--seed 3", has_terminal: true)
+    expect_prompt(game, "(Press Enter.)")
+    game.type_text("\n")
+    expect_prompt(game, "help, quit)")
+    game.type_text("w\n")
+    expect_prompt(game, "(Press Enter.)")
+    expect game.terminal_output().contains("CLICK!")
+    game.type_text("Quit\n")
+    expect game.wait_for_exit(1s) == 0
   })
 }
 
