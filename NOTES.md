@@ -6,6 +6,8 @@ SPEC.md is a brief, so these were decided here.
 - What stops a pilot from parking on the sun's side, where no ring can reach? Nothing did in one
   long flight, and good pilots drew 0 to 0. So a duel is a series of short passes, and the pilots
   take turns to start on that side.
+- Does a photograph need anything else? No: the camera has no range and no blind spot, and works
+  from inside a shower. Distance only sets the points.
 
 ## Rules that must always hold
 1. A photograph counts only when the rival is inside my ring with rain behind it, and then it
@@ -16,3 +18,12 @@ SPEC.md is a brief, so these were decided here.
 5. The computer doesn't see my maneuver before it picks its own.
 6. I always have a maneuver that I can fly, and a typing mistake never costs me a turn.
 7. The chart tells the truth: the sun and the rain that it shows are the ones that count.
+
+## Other rules
+- Rain in the rival's own cell isn't behind the rival.
+- Planes never collide. If they end a turn in the same place, neither gets a photograph.
+- A diagonal step counts as one cell of flight, but a photograph's distance is the true one.
+- Showers drift across the sunlight, and what leaves one side of the chart enters at the other.
+- Equal totals are a draw. Quitting, or the end of the input, shows the album and names no winner.
+- At a terminal, the game waits for Enter before each pass and after a photograph. It doesn't when
+  its input is a pipe or a file.

@@ -4,7 +4,7 @@ import ./grid { Point }
 import ./sky { Sky, Sun, chart_width }
 
 // A rainbow is 42 degrees from its middle, and the square of that angle's cosine is 55 percent.
-pub const rim_percent = 55
+const rim_percent = 55
 
 // `rain` is the nearest rain on the line of sight, beyond the rival.
 pub type Shot = outside_ring | no_rain | framed(rain: Point)

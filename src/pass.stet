@@ -5,7 +5,7 @@ import ./flight { Maneuver, Plane }
 import ./grid { Point }
 import ./sky { Sky, Sun }
 
-// Passes are short, because by now both planes have reached the sun's side, where both are safe.
+// Passes are short, because good pilots soon reach the sun's side of the box, where both are safe.
 pub const last_turn = 4
 
 // A pass that's over is one past its last turn.
