@@ -36,3 +36,16 @@ pub fn Heading.cell(self, ahead: Int, right: Int) -> (Int, Int) {
 expect Heading.east.cell(5, 2) == (5, -2)
 expect Heading.north.turned(-1) == :northwest
 expect Heading.west.turned(4) == :east
+
+test "a heading's step, letters and arrow agree with its name" {
+  heading = each(Heading.all)
+  says =
+    ["north", "south", "east", "west"].map(word => if heading.name.contains(word) { 1 } else { 0 })
+  expect (heading.northward, heading.eastward) == (says[0] - says[1], says[2] - says[3])
+
+  initials = heading.name.replace("north", "N").replace("south", "S")
+  expect heading.letters == initials.replace("east", "E").replace("west", "W")
+
+  rose = ["↖↑↗", "← →", "↙↓↘"]
+  expect heading.arrow == "{rose[1 - heading.northward].char_list()[1 + heading.eastward]}"
+}

@@ -17,11 +17,22 @@ pub table Sun | away: Heading {
   evening     | :east
 }
 
-pub fn Sun.toward(self) -> Heading { @away.turned(4) }
+pub fn Sun.toward(self) -> Heading {
+  claim result == match self {
+    :morning => Heading.east
+    :midday => :south
+    :evening => :west
+  }
+
+  @away.turned(4)
+}
 
 // The way that sunlight travels, which is the way to the middle of every pilot's ring. The sun is
 // about 18 degrees up.
 pub fn Sun.light(self) -> Point {
+  claim result.east == -3 * @toward().eastward and result.north == -3 * @toward().northward
+  claim result.up == -1
+
   Point { east: 3 * @away.eastward, north: 3 * @away.northward, up: -1 }
 }
 
@@ -35,7 +46,19 @@ fn wrapped(offset: Int) -> ChartOffset {
   (offset + chart_reach).floor_mod(chart_width) - chart_reach
 }
 
+// How far apart two rows or two columns are, directly or around the edge of the chart.
+spec fn gap(one: Int, other: Int) -> Int { min((one - other).abs(), 17 - (one - other).abs()) }
+
+// A small shower is 3 cells by 3. A large one is 5 by 5, without its corners.
+spec fn is_under(shower: Shower, east: Int, north: Int) -> Bool {
+  across = gap(east, shower.east)
+  along = gap(north, shower.north)
+  across <= shower.radius and along <= shower.radius and across + along < 4
+}
+
 fn Shower.covers(self, east: ChartOffset, north: ChartOffset) -> Bool {
+  claim result == is_under(self, east, north)
+
   across = wrapped(east - @east)
   along = wrapped(north - @north)
 
@@ -69,6 +92,11 @@ pub fn Sky.is_raining(self, at: Point) -> Bool {
     at.east.abs() <= chart_reach and at.north.abs() <= chart_reach
   }
 
+  // On the chart, it rains under the showers and nowhere else, from the ground to the clouds.
+  claim if -8 <= at.east <= 8 and -8 <= at.north <= 8 {
+    result == (0 <= at.up <= 6 and any shower in @showers { is_under(shower, at.east, at.north) })
+  }
+
   east = ChartOffset.of(at.east) else return false
   north = ChartOffset.of(at.north) else return false
   0 <= at.up <= cloud_base and @showers.any(shower => shower.covers(east, north))
@@ -76,6 +104,16 @@ pub fn Sky.is_raining(self, at: Point) -> Bool {
 
 // The sky one turn later.
 pub fn Sky.drifted(self) -> Sky {
+  claim result.sun == @sun and result.wind == @wind and result.showers.size == @showers.size
+
+  // Each shower keeps its size, and moves one cell with the wind.
+  claim every index, shower in @showers {
+    moved = result.showers[index]
+    moved.radius == shower.radius
+      and (moved.east - shower.east - @wind.eastward) % 17 == 0
+      and (moved.north - shower.north - @wind.northward) % 17 == 0
+  }
+
   Sky {
     ..self,
     showers: @showers.map(shower => Shower {

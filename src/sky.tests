@@ -47,3 +47,12 @@ test "the large showers stay opposite the sun as they drift" (sun: Sun, seed: In
     expect shower.east * sun.away.eastward + shower.north * sun.away.northward >= 5
   }
 }
+
+test "the wind blows across the sunlight, one way or the other" {
+  (sun, across): (Sun, [Heading; 2]) =
+    each((:morning, [:north, :south]), (:midday, [:east, :west]), (:evening, [:north, :south]))
+  var rng = random.new(1), winds = Set<Heading>()
+  for _ in 0..20 { winds.add(Sky.showery(sun, edit rng).wind) }
+
+  expect winds == Set.of(across)
+}
