@@ -1,5 +1,6 @@
 // The one test that decides whether a photograph counts. It takes two places, and can't tell
 // which pilot is at which.
+import ./flight { Plane }
 import ./grid { Point }
 import ./sky { Sky, Sun, chart_width }
 
@@ -41,10 +42,23 @@ fn travel(offset: Int, longest: Int, steps: Int) -> Int {
   if offset < 0 { -cells } else { cells }
 }
 
+// The line from the pilot through the rival passes through this cell, or along its side, once it
+// has gone `steps` cells beyond the rival on the axis where it moves fastest.
+pub spec fn is_on_sight_line(pilot: Point, rival: Point, steps: Int, cell: Point) -> Bool {
+  east = rival.east - pilot.east
+  north = rival.north - pilot.north
+  up = rival.up - pilot.up
+  longest = max(east.abs(), max(north.abs(), up.abs()))
+  2 * ((cell.east - rival.east) * longest - east * steps).abs() <= longest
+    and 2 * ((cell.north - rival.north) * longest - north * steps).abs() <= longest
+    and 2 * ((cell.up - rival.up) * longest - up * steps).abs() <= longest
+}
+
 // The cell that the line of sight passes through, `steps` cells beyond the rival.
 pub fn cell_behind(pilot: Point, rival: Point, steps: Int) -> Point {
   require pilot != rival and steps >= 1
   claim result.minus(rival).dot(rival.minus(pilot)) > 0
+  claim is_on_sight_line(pilot, rival, steps, result)
 
   sight = rival.minus(pilot)
   longest = max(sight.east.abs(), max(sight.north.abs(), sight.up.abs()))
@@ -66,13 +80,54 @@ pub fn shoot(sky: Sky, pilot: Point, rival: Point) -> Shot {
     sky.is_raining(rain) and rain.minus(rival).dot(rival.minus(pilot)) > 0
   }
 
+  // Nor does rain that's above or below the rival, in its own cell of the chart.
+  claim if result is :framed(rain) { rain.east != rival.east or rain.north != rival.north }
+
   if not is_in_ring(sky.sun, pilot, rival) { return :outside_ring }
   for steps in 1..=chart_width {
     cell = cell_behind(pilot, rival, steps)
+    proof leaves_the_rivals_cell(sky.sun, pilot, rival, steps, cell)
     if sky.is_raining(cell) { return :framed(cell) }
   }
 
   :no_rain
+}
+
+// No line of sight in the ring is steep enough to stay in the rival's cell of the chart.
+proof fn leaves_the_rivals_cell(sun: Sun, pilot: Point, rival: Point, steps: Int, cell: Point) {
+  require lies_in_ring(sun, pilot, rival) and steps >= 1
+  require is_on_sight_line(pilot, rival, steps, cell)
+  claim cell.east != rival.east or cell.north != rival.north
+
+  east = rival.east - pilot.east
+  north = rival.north - pilot.north
+  up = rival.up - pilot.up
+  match sun {
+    :morning => is_never_steep(-east, north, up)
+    :midday => is_never_steep(north, east, up)
+    :evening => is_never_steep(east, north, up)
+  }
+}
+
+// The ring's test, for an offset that's measured along the sunlight and across it.
+proof fn is_never_steep(ahead: Int, aside: Int, up: Int) {
+  require 3 * ahead - up > 0
+  require 100 * (3 * ahead - up) * (3 * ahead - up)
+    >= 550 * (ahead * ahead + aside * aside + up * up)
+  claim up.abs() < 2 * ahead
+}
+
+// The camera has no range: by the time `shoot` stops looking, there's no more rain to be found.
+pub proof fn no_rain_is_out_of_reach(
+  sky: Sky,
+  pilot: Plane,
+  rival: Plane,
+  steps: Int,
+  cell: Point,
+) {
+  require pilot.place() != rival.place() and steps > chart_width
+  require is_on_sight_line(pilot.place(), rival.place(), steps, cell)
+  claim not sky.is_raining(cell)
 }
 
 // A pilot who has the rival in the ring is safe from the rival's camera.

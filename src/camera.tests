@@ -1,4 +1,3 @@
-import ./flight { Plane }
 import ./sky { Shower }
 
 fn at(east: Int, north: Int, up: Int) -> Point { Point { east, north, up } }
@@ -10,6 +9,18 @@ fn rain_around(east: sky.ChartOffset, north: sky.ChartOffset) -> Sky {
 
 test "a rival in the ring with rain behind it is framed" {
   expect shoot(rain_around(0, 6), at(0, 0, 3), at(0, 2, 3)) == :framed(at(0, 5, 3))
+}
+
+test "the backdrop is the nearest rain, however far off that is" {
+  expect shoot(rain_around(0, 7), at(0, -5, 3), at(0, -4, 3)) == :framed(at(0, 6, 3))
+
+  // Only the edge of this shower, which has drifted around the chart, is behind the rival.
+  expect shoot(rain_around(0, -8), at(0, -5, 3), at(0, -4, 3)) == :framed(at(0, 8, 3))
+}
+
+test "a line of sight that runs between two cells takes the outer one, on either side" {
+  side = each(-1, 1)
+  expect cell_behind(at(0, 0, 3), at(side, 2, 3), 1) == at(2 * side, 3, 3)
 }
 
 test "rain in front of the rival, or off to one side, doesn't count" {

@@ -17,7 +17,17 @@ pub table Framing | points: Size | title: Str {
   long_shot       | 1            | "long shot"
 }
 
+spec fn is_within(cells: Int, one: Point, other: Point) -> Bool {
+  east = one.east - other.east
+  north = one.north - other.north
+  up = one.up - other.up
+  east * east + north * north + up * up <= cells * cells
+}
+
 pub fn framing(pilot: Point, rival: Point) -> Framing {
+  claim result.points
+    == if is_within(3, pilot, rival) { 3 } else if is_within(6, pilot, rival) { 2 } else { 1 }
+
   sight = rival.minus(pilot)
   distance_squared = sight.dot(sight)
   if distance_squared <= 3 * 3 { return :close_up }
@@ -27,6 +37,7 @@ pub fn framing(pilot: Point, rival: Point) -> Framing {
 // What a pilot scores for photographing the rival from here.
 pub fn points(sky: Sky, pilot: Plane, rival: Plane) -> Size {
   claim (result > 0) == (camera.shoot(sky, pilot.place(), rival.place()) is :framed(_))
+  claim result == 0 or result == framing(pilot.place(), rival.place()).points
 
   if camera.shoot(sky, pilot.place(), rival.place()) is not :framed(_) { return 0 }
   framing(pilot.place(), rival.place()).points
