@@ -3,7 +3,7 @@ import random
 import ./camera { Shot }
 import ./flight { Maneuver, Plane }
 import ./grid { Point }
-import ./pass { Framing, Pass }
+import ./pass { Framing, Pass, has_the_sun }
 import ./sky { Sky, Sun }
 
 pub type Seat = player | computer
@@ -36,12 +36,35 @@ pub fn foresee(now: Pass, by_player: Maneuver, by_computer: Maneuver) -> Turn {
   claim now.after(by_player, by_computer).computer.score
     == now.computer.score + points_for(:computer, result.photo)
 
+  // What's reported is what was flown, and what each camera saw under this turn's sky.
+  claim is_move_of(now.sky, now.player.plane, by_player, result.computer.plane, result.player)
+  claim is_move_of(now.sky, now.computer.plane, by_computer, result.player.plane, result.computer)
+  claim if result.photo is some(photo) {
+    (own, rival) = match photo.taker {
+      :player => (result.player, result.computer)
+      :computer => (result.computer, result.player)
+    }
+
+    photo.sun == now.sky.sun
+      and photo.from == own.plane
+      and own.shot == :framed(photo.rain)
+      and photo.subject == rival.plane
+      and photo.maneuver == rival.maneuver
+  }
+
   next = now.after(by_player, by_computer)
   player = move(now.sky, by_player, next.player.plane, next.computer.plane)
   computer = move(now.sky, by_computer, next.computer.plane, next.player.plane)
   sun = now.sky.sun
   photo = develop(:player, sun, player, computer) else develop(:computer, sun, computer, player)
   Turn { player, computer, photo }
+}
+
+spec fn is_move_of(sky: Sky, from: Plane, maneuver: Maneuver, rival: Plane, made: Move) -> Bool {
+  from.can_fly(maneuver)
+    and made.maneuver == maneuver
+    and made.plane == from.after(maneuver)
+    and made.shot == camera.shoot(sky, made.plane.place(), rival.place())
 }
 
 spec fn points_for(seat: Seat, photo: Photo?) -> Int {
@@ -70,13 +93,32 @@ pub fn schedule(edit rng: random.Rng) -> List<Pass> {
 
 // `passes` has those that are over, then the one being flown, and then those to come.
 pub type Duel { pub readonly passes: List<Pass>, pub readonly album: List<Photo> }
+  // Every point that a pilot has is for one of its photographs in the album.
+  claim @passes.sum(each => each.player.score) == @album.sum(photo => points_for(:player, photo))
+  claim @passes.sum(each => each.computer.score)
+    == @album.sum(photo => points_for(:computer, photo))
 
-pub fn Duel.new(edit rng: random.Rng) -> Duel { Duel { passes: schedule(edit rng), album: [] } }
+pub fn Duel.new(edit rng: random.Rng) -> Duel {
+  claim result.passes.size == 6 and result.album.is_empty()
+  claim every each in result.passes { each.turn == 1 }
+
+  // Each sun gets a pair of passes. The player has it first, and then the seats are traded.
+  claim every pair, sun in [Sun.morning, :midday, :evening] {
+    first = result.passes[2 * pair]
+    first.sky.sun == sun
+      and has_the_sun(sun, first.player, first.computer)
+      and result.passes[2 * pair + 1] == first.swapped()
+  }
+
+  Duel { passes: schedule(edit rng), album: [] }
+}
 
 // The position of the pass that's being flown, or none if the duel is over.
 pub fn Duel.current(self) -> Int? { @passes.find_where(each => not each.is_over()) }
 
 pub fn Duel.score(self, seat: Seat) -> Int {
+  claim result == @album.sum(photo => points_for(seat, photo))
+
   @passes.sum(each => if seat is :player { each.player.score } else { each.computer.score })
 }
 
@@ -86,6 +128,11 @@ pub fn Duel.fly(edit self, at: Int, by_player: Maneuver, by_computer: Maneuver) 
   proved require @passes[at].computer.plane.can_fly(by_computer)
   claim @passes[at] == (old @passes)[at].after(by_player, by_computer)
   claim result == foresee((old @passes)[at], by_player, by_computer)
+
+  // The other passes are left alone, and the album only gains this turn's photograph, at its end.
+  claim @passes.size == (old @passes).size
+  claim every other, each in @passes { other == at or each == (old @passes)[other] }
+  claim @album == if result.photo is some(photo) { old @album + [photo] } else { old @album }
 
   turn = foresee(@passes[at], by_player, by_computer)
   @passes[at] = @passes[at].after(by_player, by_computer)

@@ -49,8 +49,16 @@ pub data Pilot { plane: Plane, score: Size = 0 }
 pub data Pass { turn: TurnNumber, sky: Sky, player: Pilot, computer: Pilot }
   where player.score + computer.score <= Framing.close_up.points * (turn - 1)
 
+// The pilot has the sun at its back, and the rival ahead in its ring.
+pub spec fn has_the_sun(sun: Sun, pilot: Pilot, rival: Pilot) -> Bool {
+  camera.lies_in_ring(sun, pilot.plane.place(), rival.plane.place())
+}
+
 // Sets up a pass in which the player has the sun's side, and so the better chances.
 pub fn Pass.start(sun: Sun, edit rng: random.Rng) -> Pass {
+  claim result.turn == 1 and result.sky.sun == sun
+  claim has_the_sun(sun, result.player, result.computer)
+
   sky = Sky.showery(sun, edit rng)
   player = Pilot { plane: enter(sun, -3, edit rng) }
   Pass { turn: 1, sky, player, computer: Pilot { plane: enter(sun, 2, edit rng) } }
