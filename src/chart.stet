@@ -2,7 +2,7 @@
 import ./camera
 import ./flight { Plane, ceiling }
 import ./grid { Point }
-import ./sky { Sky, chart_reach }
+import ./sky { Sky, Sun, chart_reach }
 
 const letters = "ABCDEFGHIJKLMNOPQ"
 
@@ -33,7 +33,29 @@ pub fn draw(sky: Sky, player: Plane, rival: Plane) -> List<Text> {
   lines
 }
 
+spec fn is_over(plane: Plane, at: Point) -> Bool {
+  plane.east == at.east and plane.north == at.north
+}
+
+// The middle of the side of the chart that the light comes from.
+spec fn is_suns_cell(sun: Sun, at: Point) -> Bool {
+  3 * at.east == -8 * sun.light().east and 3 * at.north == -8 * sun.light().north
+}
+
 fn cell(sky: Sky, player: Plane, rival: Plane, at: Point) -> Text {
+  proved require at.up == rival.altitude
+  spec is_open = not is_over(player, at) and not is_over(rival, at)
+  spec is_in_box = is_open and flight.is_in_box(at.east, at.north)
+
+  // Each mark is drawn just where the legend says that it is.
+  claim result.starts_with("Y") == is_over(player, at)
+  claim (result.starts_with("R") or result == "YR") == is_over(rival, at)
+  claim result.starts_with("☼") == is_suns_cell(sky.sun, at)
+  claim result.ends_with("░") == (is_open and sky.is_raining(at))
+  claim result.starts_with("o") == (is_in_box and camera.shoot(sky, player.place(), at) is :no_rain)
+  claim result.starts_with("*")
+    == (is_in_box and camera.shoot(sky, player.place(), at) is :framed(_))
+
   has_player = player.east == at.east and player.north == at.north
   has_rival = rival.place() == at
   if has_player and has_rival { return "YR" }

@@ -41,9 +41,23 @@ test "the chart agrees with the camera and the rain in every open cell" (
       expect (weather == '░') == sky.is_raining(at)
       if flight.is_in_box(at.east, at.north) {
         expect (mark == '*') == (camera.shoot(sky, you.place(), at) is :framed(_))
+        expect (mark is '*' | 'o') == camera.is_in_ring(sky.sun, you.place(), at)
       }
     }
   }
+}
+
+test "the sun is drawn once: east in the morning, south at midday and west in the evening" {
+  (sun, row, column): (Sun, Int, Char) =
+    each((:morning, 9, 'Q'), (:midday, 17, 'I'), (:evening, 9, 'A'))
+  lines = draw(Sky { sun, wind: :east, showers: [] }, player, rival)
+  expect lines.join("").count("☼") == 1
+  expect lines[row].char_list().find('☼') == lines[0].char_list().find(column)
+}
+
+test "the legend names the marks that are drawn" {
+  expect legend.split_text("   ").map(entry => "{entry}")
+    == ["Y you", "R rival", "☼ sun", "░ rain", "o your ring", "* your ring, with rain behind"]
 }
 
 test "planes that share a cell are both shown" {
