@@ -13,6 +13,23 @@ const print_columns = 28
 
 // The chart with the menu beside it, and the instruments below.
 pub fn board(game: Duel, at: Int) -> Text {
+  spec shown = game.passes[at]
+
+  // The chart is of the sky that this turn's photographs will be judged under.
+  claim chart.draw called
+  claim before chart.draw(sky, player, rival) {
+    sky == shown.sky and player == shown.player.plane and rival == shown.computer.plane
+  }
+
+  // The title gives the side that the light comes from, and the way that the showers will drift.
+  spec sun_side = shown.sky.sun.toward().name
+  claim result.contains("sun in the {sun_side}, rain drifting {shown.sky.wind.name} ==")
+
+  // Each pilot's line has its own instruments and its own total.
+  spec yours = "{chart.readout("You", shown.player.plane)}   score {game.score(:player)}"
+  spec theirs = "{chart.readout("Rival", shown.computer.plane)}   score {game.score(:computer)}"
+  claim result.ends_with("{yours}\n{theirs}")
+
   now = game.passes[at]
   title = "Pass {at + 1} of {game.passes.size}, turn {now.turn} of {pass.last_turn}"
   weather = "{now.sky.sun.name} sun in the {now.sky.sun.toward().name}"
@@ -76,6 +93,12 @@ fn tally(count: Int) -> Text {
 // Shows the ring from where a maneuver would end, and how it fares against each of the rival's.
 pub fn preview(now: Pass, maneuver: Maneuver) -> Text {
   proved require now.player.plane.can_fly(maneuver)
+
+  // Only the player's plane is moved. The showers don't drift until after the photographs.
+  claim chart.draw called
+  claim before chart.draw(sky, player, rival) {
+    sky == now.sky and player == now.player.plane.after(maneuver) and rival == now.computer.plane
+  }
 
   var outcomes: List<Text> = ["if the rival flies  alt  then"]
   for reply in now.computer.plane.options() {
@@ -160,6 +183,9 @@ pub fn album(photos: [Photo]) -> Text {
 }
 
 pub fn verdict(yours: Int, theirs: Int) -> Text {
+  claim result.starts_with("You win") == (yours > theirs)
+  claim result.starts_with("The rival wins") == (yours < theirs)
+
   if yours > theirs { return "You win, {yours} to {theirs}!" }
   if yours < theirs { "The rival wins, {theirs} to {yours}." } else { "It's a draw, {yours} all." }
 }

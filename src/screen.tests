@@ -26,6 +26,7 @@ test "a preview moves the player's ring, and lists the rival's replies" {
   expect hiding.contains("dive left      F8    4   -")
   dry = Pass { ..chase, sky: Sky { ..chase.sky, showers: [] } }
   expect preview(dry, :throttle).contains("wingover       I5    5   no rain")
+  expect preview(dry.swapped(), :wingover).contains("straight       I9    5   no rain")
 }
 
 test "the report reveals both maneuvers, and who scored" {
@@ -52,6 +53,82 @@ test "the report says why there's no photograph" {
     .contains("You were in the rival's")
   backlit = Pass { ..chase, sky: Sky { ..chase.sky, sun: :morning } }
   expect report(duel.foresee(backlit, :straight, :wingover)).contains("Neither of you")
+}
+
+// Flies both planes at random, and stops partway through the duel.
+fn partly_flown(seed: Int, turns: TurnsFlown) -> Duel {
+  var rng = random.new(seed)
+  var game = Duel(edit rng)
+  for turn in 0..turns {
+    now = game.passes[turn / 4]
+    by_player = rng.choice(now.player.plane.options()) else panic("there's always an option")
+    by_computer = rng.choice(now.computer.plane.options()) else panic("there's always an option")
+    _ = game.fly(turn / 4, by_player, by_computer)
+  }
+
+  game
+}
+
+type TurnsFlown = Int where 0 <= it < 24
+
+// Splits the 18 lines below a title into the chart and what's beside it.
+fn chart_and_side(screen: Str) -> (List<Text>, List<Text>) {
+  rows = screen.lines()[1..19].map(line => line.pad_end(chart_columns).char_list())
+  (rows.map(row => trimmed(row[..chart_columns])), rows.map(row => trimmed(row[chart_columns..])))
+}
+
+fn trimmed(chars: [Char]) -> Text { "{chars.map(char => "{char}").join("").trim_end()}" }
+
+fn chart_of(sky: Sky, player: Plane, rival: Plane) -> List<Text> {
+  chart.draw(sky, player, rival).map(line => "{line.trim_end()}")
+}
+
+test "the board shows this turn's chart and the player's menu" (seed: Int, turns: TurnsFlown) {
+  game = partly_flown(seed, turns)
+  now = game.passes[turns / 4]
+  shown = board(game, turns / 4)
+  expect shown.starts_with("== Pass {turns / 4 + 1} of 6, turn {turns % 4 + 1} of 4: ")
+
+  (drawn, side) = chart_and_side(shown)
+  expect drawn == chart_of(now.sky, now.player.plane, now.computer.plane)
+
+  options = now.player.plane.options()
+  replies = now.computer.plane.options()
+  for index, maneuver in options {
+    to = now.player.plane.after(maneuver)
+    ends = replies.map(reply => now.after(maneuver, reply))
+    snaps = ends.count(end => end.player.score > now.player.score)
+    risks = ends.count(end => end.computer.score > now.computer.score)
+    expect side[1 + index].replace("-", "0").words().list().join(" ")
+      == "{maneuver.key} {maneuver.title} {chart.cell_name(to.place())} {to.altitude} {to.speed} {snaps} {risks}"
+  }
+
+  expect side[1 + options.size] == ""
+  expect side[2 + options.size].starts_with("The rival has {replies.size} maneuver")
+}
+
+test "a preview shows this turn's rain, and what each reply would score" (
+  seed: Int,
+  turns: TurnsFlown,
+  pick: u8,
+) {
+  now = partly_flown(seed, turns).passes[turns / 4]
+  options = now.player.plane.options()
+  maneuver = options[Int(pick) % options.size]
+  (drawn, side) = chart_and_side(preview(now, maneuver))
+  expect drawn == chart_of(now.sky, now.player.plane.after(maneuver), now.computer.plane)
+
+  for index, reply in now.computer.plane.options() {
+    end = now.after(maneuver, reply)
+    to = end.computer.plane
+    row = side[1 + index].words().list().join(" ")
+    expect row.starts_with("{reply.title} {chart.cell_name(to.place())} {to.altitude} ")
+
+    won = end.player.score - now.player.score
+    lost = end.computer.score - now.computer.score
+    expect row.ends_with("You +{won}") == (won > 0) and row.ends_with("Rival +{lost}") == (lost > 0)
+    expect row.contains("+") == (won + lost > 0)
+  }
 }
 
 test "the board fits a terminal of 80 by 24" (seed: Int) {
