@@ -22,6 +22,12 @@ pub fn is_quit(line: [u8]) -> Bool {
 }
 
 fn open_maneuver(name: Str, plane: Plane) -> Maneuver {
+  // Only an exact name will do, and it always does if the plane can fly that maneuver.
+  claim if succeeds { name == result.key or name == result.title }
+  claim succeeds == any maneuver: Maneuver {
+    (name == maneuver.key or name == maneuver.title) and plane.can_fly(maneuver)
+  }
+
   maneuver = Maneuver.all.first_where(each => each.key == name or each.title == name)
     else fail Mistake.unknown
   if plane.refusal(maneuver) is some(reason) { fail Mistake.refused(maneuver, reason) }

@@ -18,8 +18,24 @@ test "there are commands that don't fly" {
   expect parse(each("?", "help"), slow) == :help
 }
 
+test "only q or quit leaves" {
+  expect parse(each("q", " QUIT "), slow) == :quit
+  expect parse(each("qw", "qui", "quite", "q q"), slow) fails :unknown
+}
+
 test "anything else is a mistake" {
   expect parse(each("", "hard", "l r", "é"), slow) fails :unknown
   expect parse([0xff], slow) fails :unknown
   expect parse("c", slow) fails :refused(:climb, :too_slow)
+}
+
+test "no other word of up to three letters flies a maneuver" {
+  letters = "abcdefghijklmnopqrstuvwxyz".char_list().map(letter => "{letter}")
+  pairs = letters.flat_map(first => letters.map(second => first + second))
+  triples = letters.flat_map(first => pairs.map(rest => first + rest))
+  cruising = Plane { ..slow, speed: 2 }
+  flown = (letters + pairs + triples).filter(
+    word => (parse(word, cruising) catch _ { Command.help }) is :fly(_)
+  )
+  expect flown.join(" ") == "c d f l r s w cl cr dl dr hl hr"
 }

@@ -18,9 +18,31 @@ data Options {
 
 Options is cli.Cli { rival as "--rival" }
 
+// There's no other way to fly a turn or to consult the computer, so play_turn's claims cover them
+// all.
+claim never uses Duel.fly except [play_turn]
+claim never uses computer.choose except [play_turn]
+
+// The rival is the one that the player asked for.
+claim before play_turn(skill: flown) {
+  any cli.read<Options>(_, _, _, _, _) returned options { flown == options.rival }
+}
+
 // Asks until the player names a maneuver that can be flown. Returns none if the player leaves.
 fn ask(game: Duel, at: Int, edit input: io.Reader) -> Maneuver? {
   claim if succeeds and result is some(maneuver) { game.passes[at].player.plane.can_fly(maneuver) }
+
+  // A mistake, a look or a request for help neither flies a maneuver nor ends the duel.
+  claim if succeeds and result is some(maneuver) { last command.parse returned :fly(maneuver) }
+  claim if succeeds and result is none {
+    last command.parse returned :quit or last io.Reader.read_line returned none
+  }
+
+  // The player is only shown the pass that's being flown.
+  claim before screen.board(shown, position) { shown == game and position == at }
+  claim before screen.preview(shown, maneuver) {
+    shown == game.passes[at] and last command.parse returned :look(maneuver)
+  }
 
   now = game.passes[at]
   Console.print("\n{screen.board(game, at)}")
@@ -64,6 +86,16 @@ fn play_turn(
   claim before ask(_, _, _) { computer.choose returned _ }
   claim computer.choose.calls.size <= 1
   claim before Duel.fly(by_computer: flown) { computer.choose returned flown }
+
+  // Both pick for the pass as it stands, and nothing is printed here that could give the pick away.
+  claim before computer.choose(seen, level, _) { seen == (old game).passes[at] and level == skill }
+  claim before ask(shown, position, _) { shown == old game and position == at }
+  claim never uses Console except [ask]
+
+  // One turn is flown, with the player's own maneuver, or none at all if the player leaves.
+  claim before Duel.fly(by_player: flown) { last ask returned some(flown) }
+  claim Duel.fly.calls.size <= 1
+  claim if succeeds and result is some(turn) { Duel.fly returned turn } else { game == old game }
 
   secret = computer.choose(game.passes[at], skill, edit rng)
   maneuver = try ask(game, at, edit input)
