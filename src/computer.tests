@@ -48,3 +48,56 @@ test "it picks a maneuver that it can fly, wherever the planes are" (
   now = Pass { ..last_chance(computer, player), turn: 1 }
   expect computer.options().has(choose(now, :rookie, edit rng))
 }
+
+fn lead(now: Pass) -> Int { 100 * (now.computer.score - now.player.score) }
+
+// The most that the computer can expect to lead by after the last turn, in hundredths of a point.
+// It's worked out from the player's side, so a poor solver would only make it harder to reach.
+fn best_final_lead(now: Pass) -> Int {
+  own = now.computer.plane.options()
+  rows = now.player.plane.options().map(reply => own.map(each => -lead(now.after(reply, each))))
+  -mixing.value(Payoffs { rows, column_count: own.size }, 500)
+}
+
+test "no reply does much better than it should against the computer's actual picks" {
+  var rng = random.new(each(1..=3))
+  start = Pass { ..Pass.start(:midday, edit rng), turn: pass.last_turn }
+  now = each(start, start.swapped())
+  picks = List.filled_by(300, _ => choose(now, :rookie, edit rng))
+  best = best_final_lead(now)
+  for reply in now.player.plane.options() {
+    average = picks.sum(own => lead(now.after(reply, own))) / picks.size
+
+    // Chance alone moves an average of 300 picks by about 0.06 of a point.
+    expect average >= best - 20
+  }
+}
+
+// The player can only wing over, and after that there's one more turn.
+fn two_turns_left(computer: Plane) -> Pass {
+  Pass { ..last_chance(computer, cornered), turn: pass.last_turn - 1 }
+}
+
+test "the ace sets up its next photograph, and the rookie doesn't" {
+  now = two_turns_left(Plane { east: -3, north: 3, altitude: 5, heading: :southeast, speed: 2 })
+
+  // Each of these takes a portrait now, but only flying straight leaves a chance of another.
+  expect [Maneuver.straight, :throttle, :dive].map(own => {
+    next = now.after(:wingover, own)
+    (lead(next), best_final_lead(next))
+  }) == [(200, 275), (200, 200), (200, 200)]
+
+  expect choices(now, :ace) == [:straight]
+  expect Set.of(choices(now, :rookie)) == Set.of([Maneuver.throttle, :dive])
+}
+
+test "the ace's pick is close to the best over two turns, wherever it is" (
+  computer: Plane,
+  seed: Int,
+) {
+  var rng = random.new(seed)
+  now = two_turns_left(computer)
+  best = computer.options().map(own => best_final_lead(now.after(:wingover, own))).max()
+    else panic("there's always an option")
+  expect best_final_lead(now.after(:wingover, choose(now, :ace, edit rng))) >= best - 5
+}

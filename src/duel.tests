@@ -35,3 +35,9 @@ test "the computer beats a pilot who picks at random" {
 test "good pilots still catch each other" {
   expect flown(each(1..=3), :rookie, :rookie).album.size >= 4
 }
+
+test "the ace beats the rookie over a few duels" {
+  set_time_limit(120s)
+  duels = [1, 2, 3, 4].map(seed => flown(seed, :rookie, :ace))
+  expect duels.sum(duel => duel.score(:computer)) > duels.sum(duel => duel.score(:player))
+}

@@ -36,6 +36,15 @@ test "the rival's maneuver doesn't depend on the player's" with scenarios {
   })
 }
 
+test "the rival is the rookie, unless the ace is asked for" with scenarios {
+  with_game(() => {
+    input = "w\n".repeat(4)
+    rookie = play("--seed 1 --rival rookie", input)
+    expect play("--seed 1", input) == rookie
+    expect play("--seed 1 --rival ace", input) != rookie
+  })
+}
+
 test "the rival's maneuver isn't shown before the player has picked" with scenarios {
   with_game(() => { expect not play("--seed 1", "").contains("Rival: ") })
 }
