@@ -1,5 +1,6 @@
 // These tests run the real main on a simulated machine.
 import server/scenarios { HostProcess, becomes_true, run_command, start_command }
+import ./referee
 
 // A wingover can always be flown, so this gets through a whole duel.
 const wingovers = "w\n".repeat(24)
@@ -22,6 +23,18 @@ test "a duel is six passes of four turns, and then a verdict" with scenarios {
     expect lines_starting(output, "== Pass").size == 24
     expect lines_starting(output, "== Pass 6 of 6, turn 4 of 4").size == 1
     expect lines_starting(output, "The rival wins, ").size == 1
+  })
+}
+
+test "a referee that only reads the screen agrees with every turn" with scenarios {
+  seed = each(1..=16)
+  rival = if seed <= 2 { "ace" } else { "rookie" }
+
+  // The keys are typed blindly, so many are refused, and the rest fly every kind of maneuver.
+  var rng = random.new(seed)
+  keys = List.filled_by(300, _ => Maneuver.all[rng.below(Maneuver.all.size)].key)
+  with_game(() => {
+    referee.expect_fair_duel(play("--seed {seed} --rival {rival}", keys.join("\n")))
   })
 }
 
