@@ -1,6 +1,6 @@
 import ./camera
 import ./flight { Plane }
-import ./grid { Point }
+import ./grid { Heading, Point }
 import ./sky { Sun }
 
 const photographer = Plane { east: 0, north: 0, altitude: 3, heading: :north, speed: 2 }
@@ -51,5 +51,46 @@ test "every subject in the ring fits the print" {
         expect print(photo).all(line => line.char_count() == 25)
       }
     }
+  }
+}
+
+// A plane that's so far downsun of the chart's middle, and so far to the right.
+fn plane_at(sun: Sun, ahead: Int, right: Int, altitude: flight.Altitude) -> Plane {
+  (east, north) = sun.away.cell(ahead, right)
+  heading = Heading.all.first_where(
+    each => flight.is_in_box(east - each.eastward, north - each.northward)
+  ) else panic("it's in the box")
+  Plane { east, north, altitude, heading, speed: 2 }
+}
+
+test "every photograph in the box can be printed, and looks the same under each sun" {
+  (own_right, own_altitude) = (each(-5, 5), each(1, 5))
+  for ahead in -5..=5 {
+    for right in -5..=5 {
+      for altitude in 1..=5 {
+        photos = Sun.all.map(sun => {
+          photo_of(
+            plane_at(sun, ahead, right, altitude),
+            sun,
+            plane_at(sun, -5, own_right, own_altitude),
+          )
+        })
+
+        first = photos[0]
+        if not camera.is_in_ring(first.sun, first.from.place(), first.subject.place()) { continue }
+        expect print(first).all(line => line.char_count() == 25)
+        for photo in photos {
+          expect (words(photo), print(photo)) == (words(first), print(first))
+        }
+      }
+    }
+  }
+}
+
+test "each maneuver has its own words, which name the side that it turns to" {
+  maneuver = each(Maneuver.all)
+  expect Maneuver.all.count(other => action(other) == action(maneuver)) == 1
+  for side in ["left", "right"] {
+    expect action(maneuver).split_in(ascii_set(" ,")).has(side) == maneuver.title.contains(side)
   }
 }

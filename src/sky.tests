@@ -42,7 +42,7 @@ test "the large showers stay opposite the sun as they drift" (sun: Sun, seed: In
   for _ in 0..Int(turns) { sky = sky.drifted() }
 
   large = sky.showers.filter(shower => shower.radius == 2)
-  expect large.size == 3
+  expect large.size == 3 and sky.showers.size == 6
   for shower in large {
     expect shower.east * sun.away.eastward + shower.north * sun.away.northward >= 5
   }
