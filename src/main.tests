@@ -62,6 +62,22 @@ test "the rival's maneuver isn't shown before the player has picked" with scenar
   with_game(() => { expect not play("--seed 1", "").contains("Rival: ") })
 }
 
+test "nothing that the player can see depends on the rival's pick" with scenarios {
+  with_game(() => {
+    var picks_differ = false
+    for seed in 1..=6 {
+      commands = ["rookie", "ace"].map(rival => "--seed {seed} --rival {rival}")
+      seen = commands.map(arguments => play(arguments, "look w\nlook\nhelp\nloop\n"))
+      expect seen[0] == seen[1]
+
+      picks = commands.map(arguments => lines_starting(play(arguments, "w\n"), "Rival: "))
+      if picks[0] != picks[1] { picks_differ = true }
+    }
+
+    expect picks_differ
+  })
+}
+
 test "a mistake doesn't cost a turn or change the rival's mind" with scenarios {
   with_game(() => {
     clumsy = play("--seed 1", concat(["barrel roll\n\n", [0xff, '\n'], "o\n", wingovers]))
@@ -111,6 +127,34 @@ test "at a terminal, it waits after the briefing and after a photograph" with sc
     expect game.terminal_output().contains("CLICK!")
     game.type_text("Quit\n")
     expect game.wait_for_exit(1s) == 0
+  })
+}
+
+test "at a terminal, it waits before each pass, and a key typed there isn't flown" with scenarios {
+  with_game(() => {
+    piped = play("--seed 1", wingovers)
+    game = start_command("--seed 1", has_terminal: true)
+    var has_new_photo = false
+    for turn in 0..24 {
+      if turn % 4 == 0 or has_new_photo {
+        expect_prompt(game, "(Press Enter.)")
+        game.type_text("s\n")
+      }
+
+      expect_prompt(game, "help, quit)")
+      photos = game.terminal_output().count("CLICK!")
+      game.type_text("w\n")
+      expect becomes_true(
+        1s,
+        () => lines_starting(game.terminal_output(), "You: ").size == turn + 1,
+      )
+      has_new_photo = game.terminal_output().count("CLICK!") > photos
+    }
+
+    expect game.wait_for_exit(1s) == 0
+    for prefix in ["You: ", "Rival: "] {
+      expect lines_starting(game.terminal_output(), prefix) == lines_starting(piped, prefix)
+    }
   })
 }
 
