@@ -69,8 +69,16 @@ fn Plane.destination(self, maneuver: Maneuver) -> Point {
   }
 }
 
+spec fn is_inside(place: Point) -> Bool {
+  -5 <= place.east <= 5 and -5 <= place.north <= 5 and 1 <= place.up <= 5
+}
+
 // Returns the reason that the plane can't fly this maneuver, or none if it can.
 pub fn Plane.refusal(self, maneuver: Maneuver) -> Refusal? {
+  // A maneuver is refused only for the plane's speed, or for where it would end.
+  claim (result is none)
+    == (maneuver.slowest <= @speed <= maneuver.fastest and is_inside(@destination(maneuver)))
+
   if @speed < maneuver.slowest { return :too_slow }
   if @speed > maneuver.fastest { return :too_fast }
 

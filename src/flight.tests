@@ -44,3 +44,32 @@ test "a plane that flies into a corner can still turn back" {
   cornered = Plane { ..cruising, east: box_reach, north: box_reach, heading: :northeast }
   expect keys(cornered) == "w"
 }
+
+test "a maneuver flies as the help says, from any heading" (plane: Plane) {
+  for maneuver in plane.options() {
+    title = maneuver.title
+    side = if title.ends_with("left") { -1 } else if title.ends_with("right") { 1 } else { 0 }
+    eighths = if title is "half loop" | "wingover" {
+      4
+    } else if title.starts_with("hard") {
+      2 * side
+    } else {
+      side
+    }
+
+    (rise, speed) = match title.cut(' ').0 {
+      "climb" | "half" => (1, plane.speed - 1)
+      "dive" => (-1, plane.speed + 1)
+      "full" => (0, plane.speed + 1)
+      "wingover" => (0, 1)
+      else => (0, Int(plane.speed))
+    }
+
+    to = plane.after(maneuver)
+    bearing = F64(45 * (Int(plane.heading) + eighths)).to_radians()
+    expect F64(to.east - plane.east) == bearing.sin().round() * F64(speed)
+    expect F64(to.north - plane.north) == bearing.cos().round() * F64(speed)
+    expect Int(to.heading) == (Int(plane.heading) + eighths + 8) % 8
+    expect to.altitude == plane.altitude + rise and to.speed == speed
+  }
+}
