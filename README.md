@@ -29,22 +29,52 @@ then in the rival's place. A photograph is worth 1 to 3 points, more from nearer
 total wins.
 
 ## What's proved
-- A photograph counts exactly when the rival is inside the ring and the line of sight, followed for
-  the width of the chart, meets rain beyond the rival. Rain in front never counts. Where it's
-  raining, the sunlight's direction and which cells the line crosses are only tested.
+Photographs
+- A photograph counts exactly when the rival is inside the ring and the line of sight meets rain
+  beyond the rival, however far off. Rain in front, or in the rival's own cell, never counts. Which
+  cell is taken when the line runs exactly between two is only tested.
+- The sun is in the east in the morning, the south at midday and the west in the evening. It rains
+  under the showers and nowhere else, from the ground to altitude 6. They drift one cell with the
+  wind, after the photographs. Where they start is only tested.
 - The ring depends only on the sun and on the offset between the planes, and at most one pilot
   scores in a turn.
+- A photograph is worth 3 points from within 3 cells, 2 from within 6, and otherwise 1. Each pilot's
+  total is the worth of its photographs in the album.
+
+Fair play
 - Both pilots are judged alike, from where both planes end up. If they trade seats and maneuvers,
-  they trade results. The second pass in each sky starts as the first did, with the seats traded.
-- Neither pilot ever flies a maneuver that its speed forbids, or leaves the box. Each always has a
-  maneuver to fly.
-- The computer picks once a turn, before you're asked, and flies what it picked.
+  they trade results.
+- You start the first pass in each sky with the rival in your ring. The second starts as the first
+  did, with the seats traded. That the briefing says so is only tested.
+- A maneuver is refused only if the plane's speed forbids it or it would leave the box, and neither
+  pilot ever flies one that's refused. Each always has a maneuver to fly. The speeds that each
+  maneuver needs, and where it ends, are only tested.
+- The computer picks once a turn, before you're asked, at the level that you asked for, and flies
+  what it picked.
+- You fly the maneuver that your last line was read as. A line that's read as a mistake, a look or a
+  request for help neither flies a turn nor ends the duel. A name has to match a maneuver exactly,
+  but ignoring case and spaces, and recognizing `look`, `help` and `quit`, are only tested.
+
+The screen
+- Each cell of the chart has the sun, rain, a plane or a mark of your ring exactly when the legend
+  says so, except that a plane hides its cell, and the ring is only drawn over the box.
+- The board and `look` draw the sky that this turn's photographs will be judged under. Putting the
+  cells into rows, and the rows on the screen, is only tested.
+- The board's title names the true sun and wind, and each pilot's line ends with its own total.
 
 ## What's only tested
 - The whole-number ring is a real rainbow's 42 degrees, to within 0.2 of a degree.
+- What's printed adds up. A referee (src/referee.tests) reads 16 whole duels off the screen, and
+  works out each photograph, the drift, the totals, the album and the verdict with none of the
+  game's code.
+- The menu, the outcomes that `look` lists, the instruments, the captions and the numbers in the
+  help agree with the rules. So do the names and arrows of the compass.
+- Nothing on the screen gives away the computer's pick before you've made yours.
 - The computer's odds are close to the best possible for the values that it gives each pair of
   maneuvers. It takes sure photographs, dodges, and varies its dodges.
-- The chart, the menu, the captions and the totals agree with the rules.
-- A typing mistake, a look or a request for help doesn't cost a turn.
+- The ace sets up its next photograph where the rookie doesn't, and outscores it over four duels.
+- At a terminal, the game waits before each pass and after a photograph.
 
-Arithmetic and indexes that the compiler couldn't prove safe are checked at run time.
+The proofs are about calls that return, and don't rule out a crash. Arithmetic and indexes that the
+compiler couldn't prove safe are checked at run time. So are the solver's odds being usable, and
+that no turn is flown in a pass that's over.

@@ -99,8 +99,9 @@ test "the board shows this turn's chart and the player's menu" (seed: Int, turns
     ends = replies.map(reply => now.after(maneuver, reply))
     snaps = ends.count(end => end.player.score > now.player.score)
     risks = ends.count(end => end.computer.score > now.computer.score)
+    ending = "{chart.cell_name(to.place())} {to.altitude} {to.speed}"
     expect side[1 + index].replace("-", "0").words().list().join(" ")
-      == "{maneuver.key} {maneuver.title} {chart.cell_name(to.place())} {to.altitude} {to.speed} {snaps} {risks}"
+      == "{maneuver.key} {maneuver.title} {ending} {snaps} {risks}"
   }
 
   expect side[1 + options.size] == ""
