@@ -57,7 +57,8 @@ Fair play
 
 The screen
 - Each cell of the chart has the sun, rain, a plane or a mark of your ring exactly when the legend
-  says so, except that a plane hides its cell, and the ring is only drawn over the box.
+  says so, except that a plane hides its cell. The ring is only drawn over the box, at the rival's
+  altitude.
 - The board and `look` draw the sky that this turn's photographs will be judged under. Putting the
   cells into rows, and the rows on the screen, is only tested.
 - The board's title names the true sun and wind, and each pilot's line ends with its own total.
@@ -76,5 +77,4 @@ The screen
 - At a terminal, the game waits before each pass and after a photograph.
 
 The proofs are about calls that return, and don't rule out a crash. Arithmetic and indexes that the
-compiler couldn't prove safe are checked at run time. So are the solver's odds being usable, and
-that no turn is flown in a pass that's over.
+compiler couldn't prove safe are checked at run time. So is the range of the computer's odds.
