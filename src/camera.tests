@@ -37,6 +37,19 @@ test "the line of sight can meet the ground or the clouds before the rain" {
   expect shoot(rain_around(0, 7), at(0, -3, 4), at(0, 0, 5)) == :no_rain
 }
 
+test "rain counts even if the line of sight only crosses part of its cell" {
+  side = each(-1, 1)
+
+  // The line leaves the rival's cell into the shower's corner, and crosses half of that cell.
+  expect shoot(rain_around(-side, 4), at(-2 * side, -2, 3), at(0, 2, 3)) == :framed(at(0, 3, 3))
+}
+
+test "rain doesn't count if the line of sight has only just met the ground or the clouds" {
+  // These reach the shower at altitudes of about -0.07 and 6.17.
+  expect shoot(rain_around(0, 6), at(0, -5, 4), at(0, 2, 1)) == :no_rain
+  expect shoot(rain_around(0, 5), at(0, -3, 4), at(0, 0, 5)) == :no_rain
+}
+
 test "a rival toward the sun, overhead or in the same cell is outside the ring" {
   rival = each(at(0, -2, 3), at(0, 0, 5), at(0, 0, 1), at(0, 0, 3))
   expect shoot(rain_around(0, -5), at(0, 0, 3), rival) == :outside_ring
