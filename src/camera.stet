@@ -69,7 +69,48 @@ pub fn cell_behind(pilot: Point, rival: Point, steps: Int) -> Point {
   }
 }
 
+// A point on the line of sight. It's beyond the rival by `share / whole` of the distance between
+// the planes, so it can be anywhere, and not just in the middle of a cell.
+pub spec data Beyond { share: Int, whole: Int }
+
+// On one axis, the planes are `offset` apart, and the point is in the cell that's `cells` from the
+// rival's. A point on the side between two cells is in the one that the line is entering.
+spec fn is_in_cell(offset: Int, point: Beyond, cells: Int) -> Bool {
+  from_middle = 2 * (offset * point.share - cells * point.whole)
+  -point.whole <= from_middle <= point.whole
+    and from_middle != if offset < 0 { -point.whole } else { point.whole }
+}
+
+// The point is over this cell of the chart, which isn't the rival's own. It's above the ground and
+// below the clouds.
+pub spec fn is_behind(pilot: Point, rival: Point, point: Beyond, cell: Point) -> Bool {
+  point.share > 0
+    and point.whole > 0
+    and (cell.east != rival.east or cell.north != rival.north)
+    and is_in_cell(rival.east - pilot.east, point, cell.east - rival.east)
+    and is_in_cell(rival.north - pilot.north, point, cell.north - rival.north)
+    and 0 < rival.up * point.whole + (rival.up - pilot.up) * point.share < 6 * point.whole
+}
+
+// Wherever the line of sight meets rain, and however far off, the photograph counts.
+pub proof fn no_rain_is_overlooked(
+  sky: Sky,
+  pilot: Plane,
+  rival: Plane,
+  point: Beyond,
+  cell: Point,
+) {
+  require lies_in_ring(sky.sun, pilot.place(), rival.place())
+  require is_behind(pilot.place(), rival.place(), point, cell) and sky.is_raining(cell)
+  claim shoot(sky, pilot.place(), rival.place()) is :framed(_)
+}
+
 pub fn shoot(sky: Sky, pilot: Point, rival: Point) -> Shot {
+  // The line of sight really does meet the rain that's named.
+  claim if result is :framed(rain) {
+    any point: Beyond { is_behind(pilot, rival, point, rain) }
+  }
+
   claim (result is :outside_ring) == not lies_in_ring(sky.sun, pilot, rival)
   claim (result is :framed(_))
     == (lies_in_ring(sky.sun, pilot, rival)

@@ -73,28 +73,30 @@ test "the whole-number ring is a real rainbow's, for every offset in the box" {
   }
 }
 
-// Follows the line of sight in floats, much farther than the chart reaches.
-fn model_has_rain_behind(sky: Sky, pilot: Point, rival: Point) -> Bool {
-  from = [pilot.east, pilot.north, pilot.up]
-  to = [rival.east, rival.north, rival.up]
-  longest = [0, 1, 2].map(axis => (to[axis] - from[axis]).abs()).max() else panic("three axes")
-  for steps in 1..60 {
-    cell = [0, 1, 2].map(axis => {
-      offset = F64((to[axis] - from[axis]) * steps) / F64(longest)
-      to[axis] + (offset.round().to_int() else panic("the offset is small"))
+// Creeps along the line of sight in floats, to well past the edge of the chart. Each stride is
+// short enough to land once between any two sides of cells, or a side and the ground or the clouds.
+fn model_backdrop(sky: Sky, pilot: Point, rival: Point) -> Point? {
+  sight = rival.minus(pilot)
+  strides = 2 * max(sight.east.abs(), 1) * max(sight.north.abs(), 1) * max(sight.up.abs(), 1)
+  for stride in 0..strides * 20 / max(sight.east.abs(), sight.north.abs()) {
+    beyond = (F64(stride) + 0.5) / F64(strides)
+    altitude = F64(rival.up) + beyond * F64(sight.up)
+    moved = [sight.east, sight.north].map(offset => {
+      (beyond * F64(offset)).round().to_int() else panic("the offset is small")
     })
 
-    if sky.is_raining(at(cell[0], cell[1], cell[2])) { return true }
+    cell = at(rival.east + moved[0], rival.north + moved[1], rival.up)
+    if cell != rival and 0.0 < altitude < 6.0 and sky.is_raining(cell) { return cell }
   }
 
-  false
+  none
 }
 
-test "rain is behind the rival just when a plain model says so" (sky: Sky, a: Plane, b: Plane) {
+test "the backdrop is the one that a plain model finds" (sky: Sky, a: Plane, b: Plane) {
   for sun in Sun.all {
     shot = shoot(Sky { ..sky, sun }, a.place(), b.place())
-    if shot is not :outside_ring {
-      expect (shot is :framed(_)) == model_has_rain_behind(sky, a.place(), b.place())
-    }
+    if shot is :outside_ring { continue }
+    backdrop = model_backdrop(sky, a.place(), b.place())
+    expect shot == if backdrop is some(rain) { :framed(rain) } else { :no_rain }
   }
 }

@@ -129,17 +129,26 @@ fn is_in_ring(sun: Cell, from: Place, to: Place) -> Bool {
   dot(line, light) > 42.131.to_radians().cos() * (dot(line, line) * dot(light, light)).sqrt()
 }
 
+// When a line that moves at this rate enters and leaves a column or a row that's so far off. If it
+// doesn't move, those times are infinite.
+fn crossing(cells: Int, rate: F64) -> (F64, F64) {
+  (one, other) = ((F64(cells) - 0.5) / rate, (F64(cells) + 0.5) / rate)
+  (min(one, other), max(one, other))
+}
+
+// Tries every rainy cell, and returns the first that the line of sight enters beyond the rival.
 fn rain_behind(rain: Set<Cell>, from: Place, to: Place) -> Cell? {
   line = sight(from, to)
-  longest = max(line[0].abs(), max(line[1].abs(), line[2].abs()))
-  for steps in 1..60 {
-    beyond =
-      line.map(offset => (offset * F64(steps) / longest).round().to_int() else panic("it's small"))
-    cell = Cell { column: to.cell.column + beyond[0], row: to.cell.row + beyond[1] }
-    if rain.has(cell) and 0 <= to.altitude + beyond[2] <= 6 { return cell }
-  }
+  leaves_the_air = F64(if line[2] < 0.0 { -to.altitude } else { 6 - to.altitude }) / line[2]
+  entries = rain.filter_map(cell => {
+    column = crossing(cell.column - to.cell.column, line[0])
+    row = crossing(cell.row - to.cell.row, line[1])
+    enters = max(column.0, row.0)
+    leaves = min(leaves_the_air, min(column.1, row.1))
+    if 0.0 < enters < leaves { some((enters, cell)) } else { none }
+  })
 
-  none
+  entries.min_by(entry => entry.0).map(entry => entry.1)
 }
 
 // Returns the points that the pilot has earned, and expects the news to agree.
