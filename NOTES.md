@@ -21,6 +21,8 @@ SPEC.md is a brief, so these were decided here.
 
 ## Other rules
 - Rain in the rival's own cell isn't behind the rival.
+- A line of sight has missed a shower if it only touches its corner, or reaches it exactly at the
+  ground or the clouds.
 - On the chart, a plane hides the weather in its cell. Rain that it hides still counts.
 - Planes never collide. If they end a turn in the same place, neither gets a photograph.
 - A diagonal step counts as one cell of flight, but a photograph's distance is the true one.

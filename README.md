@@ -31,8 +31,9 @@ total wins.
 ## What's proved
 Photographs
 - A photograph counts exactly when the rival is inside the ring and the line of sight meets rain
-  beyond the rival, however far off. Rain in front, or in the rival's own cell, never counts. Which
-  cell is taken when the line runs exactly between two is only tested.
+  beyond the rival, however far off, before it meets the ground or the clouds. Crossing any part of
+  a rainy cell will do. Rain in front, or in the rival's own cell, never counts. That the rain named
+  in the report is the nearest is only tested.
 - The sun is in the east in the morning, the south at midday and the west in the evening. It rains
   under the showers and nowhere else, from the ground to altitude 6. They drift one cell with the
   wind, after the photographs. Where they start is only tested.

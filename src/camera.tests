@@ -1,3 +1,4 @@
+import ./flight { Plane }
 import ./sky { Shower }
 
 fn at(east: Int, north: Int, up: Int) -> Point { Point { east, north, up } }
@@ -18,9 +19,12 @@ test "the backdrop is the nearest rain, however far off that is" {
   expect shoot(rain_around(0, -8), at(0, -5, 3), at(0, -4, 3)) == :framed(at(0, 8, 3))
 }
 
-test "a line of sight that runs between two cells takes the outer one, on either side" {
+test "a line of sight that only touches the corner of a shower has missed it" {
   side = each(-1, 1)
-  expect cell_behind(at(0, 0, 3), at(side, 2, 3), 1) == at(2 * side, 3, 3)
+  (pilot, rival) = (at(-side, -3, 3), at(0, 0, 3))
+  expect shoot(rain_around(-side, 3), pilot, rival) == :no_rain
+  expect shoot(rain_around(2 * side, 0), pilot, rival) == :no_rain
+  expect shoot(rain_around(2 * side, 3), pilot, rival) == :framed(at(side, 2, 3))
 }
 
 test "rain in front of the rival, or off to one side, doesn't count" {

@@ -10,8 +10,8 @@ test "the chart shows the planes, the sun, the rain and the ring" {
      1         ░░░░░░
      2       ░░░░░░░░░░
      3       ░░░░░░░░░░
-     4       o░*░*░*░*░o o o o o o
-     5       o *░*░*░* o o o o o o
+     4       *░*░*░*░*░o o o o o o
+     5       * *░*░*░* o o o o o o
      6       · * * * * o o o o o ·
      7       · · * * * o R←o o · ·
      8       · · o * * o o o o · ·

@@ -69,7 +69,7 @@ fn Plane.destination(self, maneuver: Maneuver) -> Point {
   }
 }
 
-spec fn is_inside(place: Point) -> Bool {
+pub spec fn is_inside(place: Point) -> Bool {
   -5 <= place.east <= 5 and -5 <= place.north <= 5 and 1 <= place.up <= 5
 }
 
