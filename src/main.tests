@@ -158,6 +158,31 @@ test "at a terminal, it waits before each pass, and a key typed there isn't flow
   })
 }
 
+// Flies all 24 turns at a terminal, and presses Enter whenever it's asked to before one.
+fn fly_wingovers(game: HostProcess) {
+  expect_prompt(game, "(Press Enter.)")
+  for turn in 1..=24 {
+    if game.terminal_output().trim_end().ends_with("(Press Enter.)") { game.type_text("\n") }
+    expect_prompt(game, "help, quit)")
+    game.type_text("w\n")
+    expect becomes_true(1s, () => lines_starting(game.terminal_output(), "You: ").size == turn)
+  }
+}
+
+test "at a terminal, the last turn's photograph waits for Enter too" with scenarios {
+  with_game(() => {
+    game = start_command("--seed 1", has_terminal: true)
+    fly_wingovers(game)
+    expect game.terminal_output().split_text("\n== Pass ").last()?.contains("CLICK!") == true
+    expect not game.terminal_output().contains("The album")
+
+    // The duel has been flown, so it's too late to land early.
+    game.type_text(each("\n", "quit\n"))
+    expect game.wait_for_exit(1s) == 0
+    expect lines_starting(game.terminal_output(), "The rival wins, ").size == 1
+  })
+}
+
 test "the seed that's printed repeats the duel" with scenarios {
   with_game(() => {
     first = play("", "w\nw\n")
