@@ -183,6 +183,42 @@ test "at a terminal, the last turn's photograph waits for Enter too" with scenar
   })
 }
 
+test "at a terminal, it waits just when there's a photograph or a briefing to read" with scenarios {
+  with_game(() => {
+    var endings = Set<Bool>()
+    for seed in 1..=8 {
+      game = start_command("--seed {seed}", has_terminal: true)
+      fly_wingovers(game)
+      endings.add(game.terminal_output().contains("The album"))
+      if not game.terminal_output().contains("The album") { game.type_text("\n") }
+      expect game.wait_for_exit(1s) == 0
+
+      // Whatever is to be read is still on a screen of 24 lines when the game stops for it.
+      var has_news = false, lines_since = 0
+      for line in game.terminal_output().lines() {
+        if ["CLICK!", "A new sky", "The same sky"].any(start => line.starts_with(start)) {
+          has_news = true
+        }
+
+        if has_news {
+          lines_since += 1
+          expect lines_since < 24 and not line.starts_with("==")
+        }
+
+        if line == "(Press Enter.)" {
+          expect has_news
+          (has_news, lines_since) = (false, 0)
+        }
+      }
+
+      expect not has_news
+    }
+
+    // Some duels end with a photograph, and some don't.
+    expect endings.size == 2
+  })
+}
+
 test "the seed that's printed repeats the duel" with scenarios {
   with_game(() => {
     first = play("", "w\nw\n")
