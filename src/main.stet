@@ -64,8 +64,8 @@ fn ask(game: Duel, at: Int, edit input: io.Reader) -> Maneuver? {
   }
 }
 
-// The chart fills a small terminal, so this gives the player time to read what came before it.
-// Returns false if the player leaves.
+// The chart or the album fills a small terminal, so this gives the player time to read what came
+// before it. Returns false if the player leaves.
 fn pause(edit input: io.Reader) -> Bool {
   if not Terminal.is_terminal(:input) { return true }
   Console.print("(Press Enter.)")
@@ -117,6 +117,8 @@ fn main() -> u8 {
     has_new_photo = turn.photo is not none
   }
 
+  // The duel is over, so the album and the verdict follow whatever the player answers.
+  if game.current() is none and has_new_photo { _ = pause(edit input) }
   Console.print("\n{screen.album(game.album)}\n")
   if game.current() is none {
     Console.print(screen.verdict(game.score(:player), game.score(:computer)))

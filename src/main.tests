@@ -151,6 +151,7 @@ test "at a terminal, it waits before each pass, and a key typed there isn't flow
       has_new_photo = game.terminal_output().count("CLICK!") > photos
     }
 
+    if has_new_photo { game.type_text("s\n") }
     expect game.wait_for_exit(1s) == 0
     for prefix in ["You: ", "Rival: "] {
       expect lines_starting(game.terminal_output(), prefix) == lines_starting(piped, prefix)
@@ -186,7 +187,7 @@ test "at a terminal, the last turn's photograph waits for Enter too" with scenar
 test "at a terminal, it waits just when there's a photograph or a briefing to read" with scenarios {
   with_game(() => {
     var endings = Set<Bool>()
-    for seed in 1..=8 {
+    for seed in [1, 2, 3, 4, 5, 6, 7, 8, 44, 69] {
       game = start_command("--seed {seed}", has_terminal: true)
       fly_wingovers(game)
       endings.add(game.terminal_output().contains("The album"))
