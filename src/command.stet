@@ -8,6 +8,13 @@ pub type Mistake = unknown | refused(Maneuver, flight.Refusal)
 pub fn parse(line: [u8], plane: Plane) -> Command {
   claim if succeeds and result is :fly(maneuver) | :look(maneuver) { plane.can_fly(maneuver) }
 
+  // A maneuver comes only from looking up a name, and is refused only for the plane's own reason.
+  claim if succeeds and result is :fly(maneuver) | :look(maneuver) {
+    open_maneuver(_, plane) returned maneuver
+  }
+
+  claim if fails Mistake.refused(maneuver, reason) { plane.refusal(maneuver) == reason }
+
   if is_quit(line) { return :quit }
   text = line.utf8() else fail Mistake.unknown
   words = text.lower_ascii().words().list().join(" ")

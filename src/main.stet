@@ -38,6 +38,11 @@ fn ask(game: Duel, at: Int, edit input: io.Reader) -> Maneuver? {
     last command.parse returned :quit or last io.Reader.read_line returned none
   }
 
+  // What's parsed is the line that was just typed, for the player's own plane.
+  claim before command.parse(typed, plane) {
+    last io.Reader.read_line returned some(typed) and plane == game.passes[at].player.plane
+  }
+
   // The player is only shown the pass that's being flown.
   claim before screen.board(shown, position) { shown == game and position == at }
   claim before screen.preview(shown, maneuver) {
