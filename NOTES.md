@@ -9,6 +9,19 @@ SPEC.md is a brief, so these were decided here.
 - Does a photograph need anything else? No: the camera has no range and no blind spot, and works
   from inside a shower. Distance only sets the points.
 
+These could surprise a player, and are for the owner to decide.
+- Should the board say when a plane is in rain? Today a plane hides the weather in its cell, and
+  that rain still counts: about 1 photograph in 20 is against rain that the chart didn't show. The
+  menu and `look` allow for it. Each pilot's line has room for "in rain".
+- Should rain in the rival's own cell count as behind it? Today it doesn't, and `help` doesn't say
+  so. About 1 in 25 reports of "no rain behind" are of a rival at the far edge of a shower.
+- Should `--seed` repeat the computer's luck as well as the skies? Today it does, so a player who
+  repeats the same maneuvers already knows the computer's. Fresh luck would keep them secret, but a
+  duel could no longer be replayed exactly.
+- Does the game have to suit a terminal of 24 lines? The board fills one, so there the report of a
+  turn with no photograph scrolls off at once, as do the tops of `help` and of a long album. The
+  cure is more waits for Enter.
+
 ## Rules that must always hold
 1. A photograph counts only when the rival is inside my ring with rain behind it, and then it
    always counts.
@@ -20,10 +33,8 @@ SPEC.md is a brief, so these were decided here.
 7. The chart tells the truth: the sun and the rain that it shows are the ones that count.
 
 ## Other rules
-- Rain in the rival's own cell isn't behind the rival.
 - A line of sight has missed a shower if it only touches its corner, or reaches it exactly at the
   ground or the clouds.
-- On the chart, a plane hides the weather in its cell. Rain that it hides still counts.
 - Planes never collide. If they end a turn in the same place, neither gets a photograph.
 - A diagonal step counts as one cell of flight, but a photograph's distance is the true one.
 - Showers drift across the sunlight, and what leaves one side of the chart enters at the other.

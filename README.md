@@ -73,7 +73,8 @@ The screen
   help agree with the rules. So do the names and arrows of the compass.
 - Nothing on the screen gives away the computer's pick before you've made yours.
 - The computer's odds are close to the best possible for the values that it gives each pair of
-  maneuvers. It takes sure photographs, dodges, and varies its dodges.
+  maneuvers. It takes the best photograph of a rival that can't dodge, but may pass up a sure one
+  for a gamble that's worth as much. It dodges, and varies its dodges.
 - The ace sets up its next photograph where the rookie doesn't, and outscores it over four duels.
 - At a terminal, the game waits before each pass and after a photograph.
 
