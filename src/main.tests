@@ -220,6 +220,48 @@ test "at a terminal, it waits just when there's a photograph or a briefing to re
   })
 }
 
+// Types a line, and returns what the game prints before it next stops.
+fn answer(game: HostProcess, line: Str) -> Text {
+  seen = game.terminal_output().size
+  game.type_text("{line}\n")
+  expect becomes_true(1s, () => game.terminal_output().size > seen)
+  game.terminal_output()[seen..].replace("\r\n", "\n")
+}
+
+fn start_at_terminal(arguments: Str, rows: Int) -> HostProcess {
+  game = start_command(arguments, has_terminal: true)
+  game.resize(80, rows)
+  expect_prompt(game, "(Press Enter.)")
+  game
+}
+
+// With this seed, the first two turns have a photograph and the third has none.
+fn start_third_turn(rows: Int) -> HostProcess {
+  game = start_at_terminal("--seed 1", rows)
+  for line in ["", "w", "", "w", ""] { _ = answer(game, line) }
+  game
+}
+
+const third_report = """
+
+  You: wingover, to L9 at altitude 3.
+  Rival: climb left, to E14 at altitude 4.
+  No photograph. Neither of you was in the other's ring.
+
+  """
+
+test "a report that the board would push off the screen waits for Enter" with scenarios {
+  rows = each(24, 27)
+  with_game(() => {
+    game = start_third_turn(rows)
+    expect answer(game, "w") == "{third_report}(Press Enter.)\n"
+
+    board = answer(game, "hl")
+    expect board.starts_with("\n== Pass 1 of 6, turn 4 of 4") and board.contains("\nYou   L9 ")
+    expect board.ends_with("help, quit)\n")
+  })
+}
+
 test "the seed that's printed repeats the duel" with scenarios {
   with_game(() => {
     first = play("", "w\nw\n")
