@@ -1,5 +1,6 @@
 // These tests run the real main on a simulated machine.
 import server/scenarios { HostProcess, becomes_true, run_command, start_command }
+import ./pages { Page, wait_line }
 import ./referee
 
 // A wingover can always be flown, so this gets through a whole duel.
@@ -254,12 +255,55 @@ test "a report that the board would push off the screen waits for Enter" with sc
   rows = each(24, 27)
   with_game(() => {
     game = start_third_turn(rows)
-    expect answer(game, "w") == "{third_report}(Press Enter.)\n"
+    expect answer(game, "w") == third_report + wait_line
 
     board = answer(game, "hl")
     expect board.starts_with("\n== Pass 1 of 6, turn 4 of 4") and board.contains("\nYou   L9 ")
     expect board.ends_with("help, quit)\n")
   })
+}
+
+// Types `lines` whenever a maneuver is asked for, and anything but quit at the waits. The terminal
+// takes each of the heights in turn. The text has to be readable, and the same as through a pipe.
+fn expect_readable_duel(arguments: Str, lines: [Text], heights: [Int]) {
+  game = start_at_terminal(arguments, heights[0])
+  var seen: List<Page> = [
+    Page { text: game.terminal_output().replace("\r\n", "\n"), rows: heights[0] },
+  ]
+  var typed = 0
+  while game.exit_code() is none {
+    rows = heights[seen.size % heights.size]
+    game.resize(80, rows)
+    is_waiting = seen[seen.size - 1].text.ends_with(wait_line)
+    line = if is_waiting { ["", "w", "help"][seen.size % 3] } else { lines[typed][..] }
+    if not is_waiting { typed += 1 }
+    seen.push(Page { text: answer(game, line), rows })
+  }
+
+  expect game.exit_code() == 0
+  pages.expect_readable(seen)
+  expect seen.map(page => page.text.replace(wait_line, "")).join("")
+    == play(arguments, lines.join("\n"))
+}
+
+test "every line can be read at a terminal of any height, with no needless wait" with scenarios {
+  // Some of these just fit the report and the board, the album and the verdict, or the help.
+  rows = each(23..=36)
+  lines: List<Text> = ["help", "look w", "look", "loop"] + List.filled(24, "w")
+  with_game(() => expect_readable_duel("--seed 1", lines, [rows]))
+}
+
+test "every line can be read, whatever is typed and however the height changes" with scenarios {
+  seed = each(1..=16)
+  var rng = random.new(seed)
+  heights = List.filled_by(7, _ => [0, 10, 24, 24, 25, 27, 28, 31, 60][rng.below(9)])
+  choices: List<Text> =
+    Maneuver.all.map(maneuver => "{maneuver.key}") + ["help", "look", "look w", "loop", ""]
+
+  // Half of the duels are left early.
+  count = if seed % 2 == 0 { 300 } else { rng.below(45) }
+  lines = List.filled_by(count, _ => choices[rng.below(choices.size)]) + ["quit"]
+  with_game(() => expect_readable_duel("--seed {seed}", lines, heights))
 }
 
 test "the seed that's printed repeats the duel" with scenarios {
