@@ -18,9 +18,6 @@ These could surprise a player, and are for the owner to decide.
 - Should `--seed` repeat the computer's luck as well as the skies? Today it does, so a player who
   repeats the same maneuvers already knows the computer's. Fresh luck would keep them secret, but a
   duel could no longer be replayed exactly.
-- Does the game have to suit a terminal of 24 lines? The board fills one, so there the report of a
-  turn with no photograph scrolls off at once, as do the tops of `help` and of a long album. The
-  cure is more waits for Enter.
 
 ## Rules that must always hold
 1. A photograph counts only when the rival is inside my ring with rain behind it, and then it
@@ -31,6 +28,9 @@ These could surprise a player, and are for the owner to decide.
 5. The computer doesn't see my maneuver before it picks its own.
 6. I always have a maneuver that I can fly, and a typing mistake never costs me a turn.
 7. The chart tells the truth: the sun and the rain that it shows are the ones that count.
+8. At a terminal of 80 by 24 or more, I get to read every line before it scrolls away.
+9. The same seed, rival and maneuvers give the same duel, at a terminal of any height or through a
+   pipe.
 
 ## Other rules
 - A line of sight has missed a shower if it only touches its corner, or reaches it exactly at the
@@ -39,5 +39,13 @@ These could surprise a player, and are for the owner to decide.
 - A diagonal step counts as one cell of flight, but a photograph's distance is the true one.
 - Showers drift across the sunlight, and what leaves one side of the chart enters at the other.
 - Equal totals are a draw. Quitting, or the end of the input, shows the album and names no winner.
-- At a terminal, the game waits for Enter before each pass and after a photograph. It doesn't when
-  its input is a pipe or a file.
+- When its input is a terminal, the game waits for Enter before each pass, after a photograph, and
+  wherever else a line would scroll off unread. From a pipe or a file it never waits.
+- What fits goes by the terminal's height at that moment, or 24 if that's unknown or less. A row is
+  left for the line that I type, or for the shell's prompt at the end. Blank lines may scroll off.
+- A wait never splits a board, a `look KEY`, a turn's report with its photograph, a paragraph of
+  `help`, an entry of the album, or the verdict and the seed's line.
+- At a wait, `quit` or the end of the input leaves the duel. Once the duel is over or I've left it,
+  either one prints all the rest with no more waits. Anything else only goes on, and is never flown.
+- Input that has ended stays ended, so if I leave by Ctrl-D the album doesn't wait. After `quit` it
+  does.

@@ -14,7 +14,7 @@ together. If your rival ends up inside your ring with rain behind, you get the p
     ░░░░░░░'-=======-'░░░░░░░
 
 ## Playing
-It needs a UTF-8 terminal that's 80 columns wide.
+It needs a UTF-8 terminal of at least 80 columns by 24 rows.
 
     stet build
     tmp/main                # against the rookie, who looks one turn ahead
@@ -53,8 +53,9 @@ Fair play
 - The computer picks once a turn, before you're asked, at the level that you asked for, and flies
   what it picked.
 - You fly the maneuver that your last line was read as. A line that's read as a mistake, a look or a
-  request for help neither flies a turn nor ends the duel. A name has to match a maneuver exactly,
-  but ignoring case and spaces, and recognizing `look`, `help` and `quit`, are only tested.
+  request for help neither flies a turn nor ends the duel, and one that's typed at a wait is never
+  flown. A name has to match a maneuver exactly, but ignoring case and spaces, and recognizing
+  `look`, `help` and `quit`, are only tested.
 
 The screen
 - Each cell of the chart has the sun, rain, a plane or a mark of your ring exactly when the legend
@@ -76,7 +77,9 @@ The screen
   maneuvers. It takes the best photograph of a rival that can't dodge, but may pass up a sure one
   for a gamble that's worth as much. It dodges, and varies its dodges.
 - The ace sets up its next photograph where the rookie doesn't, and outscores it over four duels.
-- At a terminal, the game waits before each pass and after a photograph.
+- At a terminal, the game waits before each pass, after a photograph, and just where a line would
+  otherwise scroll off unread. Whole duels are checked at many heights (src/pages.tests), and their
+  text is the same as through a pipe.
 
 The proofs are about calls that return, and don't rule out a crash. Arithmetic and indexes that the
 compiler couldn't prove safe are checked at run time. So is the range of the computer's odds.

@@ -2,12 +2,12 @@
 import cli
 import io
 import random
-import unix { Terminal }
 import ./briefing
 import ./command
 import ./computer { Skill }
 import ./duel { Duel, Turn }
 import ./flight { Maneuver }
+import ./pager { Pager }
 import ./screen
 
 // A flying duel in which you photograph your rival inside your own rainbow.
@@ -23,24 +23,35 @@ Options is cli.Cli { rival as "--rival" }
 claim never uses Duel.fly except [play_turn]
 claim never uses computer.choose except [play_turn]
 
+// All of the duel's text goes through the pager, which has to count every row.
+claim never uses Console except [Pager.show, Pager.show_ending, Pager.ask, cli.read, cli.report]
+
 // The rival is the one that the player asked for.
 claim before play_turn(skill: flown) {
   any cli.read<Options>(_, _, _, _, _) returned options { flown == options.rival }
 }
 
+const question = "Your maneuver? (or: look KEY, help, quit)"
+
 // Asks until the player names a maneuver that can be flown. Returns none if the player leaves.
-fn ask(game: Duel, at: Int, edit input: io.Reader) -> Maneuver? {
+fn ask(game: Duel, at: Int, edit pager: Pager) -> Maneuver? {
   claim if succeeds and result is some(maneuver) { game.passes[at].player.plane.can_fly(maneuver) }
 
   // A mistake, a look or a request for help neither flies a maneuver nor ends the duel.
   claim if succeeds and result is some(maneuver) { last command.parse returned :fly(maneuver) }
   claim if succeeds and result is none {
-    last command.parse returned :quit or last io.Reader.read_line returned none
+    last command.parse returned :quit
+      or last io.Reader.read_line returned none
+      or (last io.Reader.read_line returned some(typed) and command.is_quit(typed))
   }
 
-  // What's parsed is the line that was just typed, for the player's own plane.
+  // What's parsed is the line that was just typed, for the player's own plane, and never one that
+  // was typed at a wait.
   claim before command.parse(typed, plane) {
-    last io.Reader.read_line returned some(typed) and plane == game.passes[at].player.plane
+    last io.Reader.read_line returned some(typed)
+      and last Pager.ask(_, prompt) returned some(typed)
+      and prompt == question
+      and plane == game.passes[at].player.plane
   }
 
   // The player is only shown the pass that's being flown.
@@ -50,31 +61,24 @@ fn ask(game: Duel, at: Int, edit input: io.Reader) -> Maneuver? {
   }
 
   now = game.passes[at]
-  Console.print("\n{screen.board(game, at)}")
-  loop {
-    Console.print("Your maneuver? (or: look KEY, help, quit)")
-    line = try input.read_line()
+  var reply: List<Text> = ["\n{screen.board(game, at)}"]
+  while pager.show(reply) {
+    line = try pager.ask(question)
     order = command.parse(line, now.player.plane) catch mistake {
-      Console.print(mistake.advice())
+      reply = [mistake.advice()]
       continue
     }
 
-    match order {
+    reply = match order {
       :fly(maneuver) => return maneuver
-      :look(maneuver) => Console.print("\n{screen.preview(now, maneuver)}")
-      :redraw => Console.print("\n{screen.board(game, at)}")
-      :help => Console.print("\n{briefing.help()}")
+      :look(maneuver) => ["\n{screen.preview(now, maneuver)}"]
+      :redraw => ["\n{screen.board(game, at)}"]
+      :help => briefing.help().split_text("\n\n").map(paragraph => "\n{paragraph}")
       :quit => return none
     }
   }
-}
 
-// The chart or the album fills a small terminal, so this gives the player time to read what came
-// before it. Returns false if the player leaves.
-fn pause(edit input: io.Reader) -> Bool {
-  if not Terminal.is_terminal(:input) { return true }
-  Console.print("(Press Enter.)")
-  input.read_line() is some(line) and not command.is_quit(line)
+  none
 }
 
 // Returns none if the player leaves.
@@ -83,7 +87,7 @@ fn play_turn(
   at: Int,
   skill: Skill,
   edit rng: random.Rng,
-  edit input: io.Reader,
+  edit pager: Pager,
 ) -> Turn? {
   proved require game.current() == at
 
@@ -103,34 +107,35 @@ fn play_turn(
   claim if succeeds and result is some(turn) { Duel.fly returned turn } else { game == old game }
 
   secret = computer.choose(game.passes[at], skill, edit rng)
-  maneuver = try ask(game, at, edit input)
+  maneuver = try ask(game, at, edit pager)
   game.fly(at, maneuver, secret)
 }
 
 fn main() -> u8 {
   options = cli.read<Options>("rainbow") catch e { return cli.report(e) }
   seed = options.seed else u64(Random.below(1_000_000))
-  var rng = random.new(seed), input = io.stdin()
+  var rng = random.new(seed), pager = Pager()
   var game = Duel(edit rng), has_new_photo = false
-  Console.print(briefing.welcome)
-  while game.current() is some(at) {
+  var is_playing = pager.show([briefing.welcome])
+  while is_playing and game.current() is some(at) {
     is_new_pass = game.passes[at].turn == 1
-    if is_new_pass { Console.print("\n{briefing.new_pass(at)}") }
-    if (is_new_pass or has_new_photo) and not pause(edit input) { break }
-    turn = play_turn(edit game, at, options.rival, edit rng, edit input) else break
-    Console.print("\n{screen.report(turn)}")
+    if is_new_pass and not pager.show(["\n{briefing.new_pass(at)}"]) { break }
+    if (is_new_pass or has_new_photo) and not pager.wait() { break }
+    turn = play_turn(edit game, at, options.rival, edit rng, edit pager) else break
+    is_playing = pager.show(["\n{screen.report(turn)}"])
     has_new_photo = turn.photo is not none
   }
 
   // The duel is over, so the album and the verdict follow whatever the player answers.
-  if game.current() is none and has_new_photo { _ = pause(edit input) }
-  Console.print("\n{screen.album(game.album)}\n")
-  if game.current() is none {
-    Console.print(screen.verdict(game.score(:player), game.score(:computer)))
+  is_over = game.current() is none
+  if is_over and has_new_photo and not pager.wait() { pager.stop_waiting() }
+  outcome: Text = if is_over {
+    screen.verdict(game.score(:player), game.score(:computer))
   } else {
-    Console.print("You land early.")
+    "You land early."
   }
 
-  Console.print("To fly these skies again, add --seed {seed}")
+  farewell = "\n{outcome}\nTo fly these skies again, add --seed {seed}"
+  pager.show_ending([""] + screen.album(game.album) + [farewell])
   0
 }

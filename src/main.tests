@@ -117,6 +117,16 @@ fn expect_prompt(game: HostProcess, prompt: Str) {
   expect becomes_true(1s, () => game.terminal_output().trim_end().ends_with(prompt))
 }
 
+fn start_at_terminal(arguments: Str, rows: Int) -> HostProcess {
+  game = start_command(arguments, has_terminal: true)
+  game.resize(80, rows)
+  expect_prompt(game, "(Press Enter.)")
+  game
+}
+
+// Everything fits on this many rows, so the only waits are for briefings and photographs.
+const tall = 60
+
 test "at a terminal, it waits after the briefing and after a photograph" with scenarios {
   with_game(() => {
     game = start_command("--seed 3", has_terminal: true)
@@ -134,7 +144,7 @@ test "at a terminal, it waits after the briefing and after a photograph" with sc
 test "at a terminal, it waits before each pass, and a key typed there isn't flown" with scenarios {
   with_game(() => {
     piped = play("--seed 1", wingovers)
-    game = start_command("--seed 1", has_terminal: true)
+    game = start_at_terminal("--seed 1", tall)
     var has_new_photo = false
     for turn in 0..24 {
       if turn % 4 == 0 or has_new_photo {
@@ -160,10 +170,10 @@ test "at a terminal, it waits before each pass, and a key typed there isn't flow
   })
 }
 
-// Flies all 24 turns at a terminal, and presses Enter whenever it's asked to before one.
-fn fly_wingovers(game: HostProcess) {
+// Flies at a terminal, and presses Enter whenever it's asked to before a turn.
+fn fly_wingovers(game: HostProcess, turns: Int = 24) {
   expect_prompt(game, "(Press Enter.)")
-  for turn in 1..=24 {
+  for turn in 1..=turns {
     if game.terminal_output().trim_end().ends_with("(Press Enter.)") { game.type_text("\n") }
     expect_prompt(game, "help, quit)")
     game.type_text("w\n")
@@ -173,7 +183,7 @@ fn fly_wingovers(game: HostProcess) {
 
 test "at a terminal, the last turn's photograph waits for Enter too" with scenarios {
   with_game(() => {
-    game = start_command("--seed 1", has_terminal: true)
+    game = start_at_terminal("--seed 1", tall)
     fly_wingovers(game)
     expect game.terminal_output().split_text("\n== Pass ").last()?.contains("CLICK!") == true
     expect not game.terminal_output().contains("The album")
@@ -185,11 +195,11 @@ test "at a terminal, the last turn's photograph waits for Enter too" with scenar
   })
 }
 
-test "at a terminal, it waits just when there's a photograph or a briefing to read" with scenarios {
+test "at a tall terminal, it waits just for a photograph or a briefing" with scenarios {
   with_game(() => {
     var endings = Set<Bool>()
     for seed in [1, 2, 3, 4, 5, 6, 7, 8, 44, 69] {
-      game = start_command("--seed {seed}", has_terminal: true)
+      game = start_at_terminal("--seed {seed}", tall)
       fly_wingovers(game)
       endings.add(game.terminal_output().contains("The album"))
       if not game.terminal_output().contains("The album") { game.type_text("\n") }
@@ -229,13 +239,6 @@ fn answer(game: HostProcess, line: Str) -> Text {
   game.terminal_output()[seen..].replace("\r\n", "\n")
 }
 
-fn start_at_terminal(arguments: Str, rows: Int) -> HostProcess {
-  game = start_command(arguments, has_terminal: true)
-  game.resize(80, rows)
-  expect_prompt(game, "(Press Enter.)")
-  game
-}
-
 // With this seed, the first two turns have a photograph and the third has none.
 fn start_third_turn(rows: Int) -> HostProcess {
   game = start_at_terminal("--seed 1", rows)
@@ -260,6 +263,88 @@ test "a report that the board would push off the screen waits for Enter" with sc
     board = answer(game, "hl")
     expect board.starts_with("\n== Pass 1 of 6, turn 4 of 4") and board.contains("\nYou   L9 ")
     expect board.ends_with("help, quit)\n")
+  })
+}
+
+test "a report that fits above the board doesn't wait" with scenarios {
+  with_game(() => {
+    shown = answer(start_third_turn(28), "w")
+    expect shown.starts_with("{third_report}\n== Pass 1") and shown.ends_with("help, quit)\n")
+  })
+}
+
+test "help waits between two paragraphs if it doesn't fit, and costs no turn" with scenarios {
+  with_game(() => {
+    whole = answer(start_third_turn(tall), "help")
+    expect not whole.contains(wait_line) and whole.ends_with("help, quit)\n")
+
+    (top, some(rest)) = whole.cut_text("\nYou turn first") else panic("the help has that paragraph")
+    game = start_third_turn(24)
+    expect answer(game, "help") == top + wait_line
+    expect answer(game, "hl") == "\nYou turn first{rest}"
+    expect answer(game, "w").starts_with(third_report)
+  })
+}
+
+// Types quit or ends the input, and returns all that the game prints before it exits.
+fn leave(game: HostProcess, by_quitting: Bool) -> Text {
+  seen = game.terminal_output().size
+  if by_quitting { game.type_text("quit\n") } else { game.close_input() }
+  expect game.wait_for_exit(1s) == 0
+  game.terminal_output()[seen..].replace("\r\n", "\n")
+}
+
+// The album and what follows it, as a pipe gets them.
+fn piped_ending(input: Str) -> Text {
+  output = play("--seed 1", input)
+  "{output[output.find_bytes("\n== The album") else panic("there's an album")..]}"
+}
+
+test "quit or the end of the input leaves at a wait in a report or the help" with scenarios {
+  line = each("w", "help")
+  by_quitting = each(true, false)
+  with_game(() => {
+    game = start_third_turn(24)
+    expect answer(game, line).ends_with(wait_line)
+    expect leave(game, by_quitting) == piped_ending("w\nw\n{line}\n")
+  })
+}
+
+test "a long album waits once, and quit or the end of the input prints the rest" with scenarios {
+  how = each("", "quit", "end")
+  with_game(() => {
+    game = start_at_terminal("--seed 1", 24)
+    fly_wingovers(game)
+    top = answer(game, "")
+    rest = if how == "" { answer(game, "") } else { leave(game, how == "quit") }
+    expect game.wait_for_exit(1s) == 0
+    expect top.ends_with(wait_line) and rest.starts_with("Rival +2  evening")
+    expect top.trim_suffix(wait_line) + rest == piped_ending(wingovers)
+    expect rest.ends_with("The rival wins, 23 to 5.\nTo fly these skies again, add --seed 1\n")
+  })
+}
+
+test "quit or the end of the input at the last photograph ends the waits" with scenarios {
+  by_quitting = each(true, false)
+  with_game(() => {
+    game = start_at_terminal("--seed 1", 24)
+    fly_wingovers(game)
+    expect leave(game, by_quitting) == piped_ending(wingovers)
+  })
+}
+
+test "a long album still waits after quit, but not once the input has ended" with scenarios {
+  with_game(() => {
+    ending = piped_ending("w\n".repeat(23))
+    game = start_at_terminal("--seed 1", 24)
+    fly_wingovers(game, 23)
+    top = answer(game, "quit")
+    expect top.ends_with(wait_line)
+    expect top.trim_suffix(wait_line) + leave(game, true) == ending
+
+    closed = start_at_terminal("--seed 1", 24)
+    fly_wingovers(closed, 23)
+    expect leave(closed, false) == ending
   })
 }
 

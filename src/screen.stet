@@ -167,19 +167,19 @@ fn miss(by_player: Shot, by_computer: Shot) -> Str {
   "No photograph. Neither of you was in the other's ring."
 }
 
-// The captions of the photographs that counted, in the order that they were taken.
-pub fn album(photos: [Photo]) -> Text {
-  if photos.is_empty() { return "The album is empty." }
+// The captions of the photographs that counted, in the order that they were taken: a title, and
+// then an entry for each.
+pub fn album(photos: [Photo]) -> List<Text> {
+  if photos.is_empty() { return ["The album is empty."] }
 
-  var lines: List<Text> = ["== The album =="]
+  var blocks: List<Text> = ["== The album =="]
   for photo in photos {
     label = "{name(photo.taker).pad_end(6)}+{photo.framing().points}  {photo.sun.name.pad_end(9)}"
-    for index, words in wrap(caption.words(photo), screen_columns - label.size) {
-      lines.push((if index == 0 { label } else { " ".repeat(label.size) }) + words)
-    }
+    lines = wrap(caption.words(photo), screen_columns - label.size)
+    blocks.push(label + lines.join("\n" + " ".repeat(label.size)))
   }
 
-  lines.join("\n")
+  blocks
 }
 
 pub fn verdict(yours: Int, theirs: Int) -> Text {

@@ -146,14 +146,14 @@ test "the album lists each photograph with its taker and its points" {
     duel.foresee(chase, :throttle, :wingover),
     duel.foresee(chase.swapped(), :wingover, :wingover),
   ]
-  expect album(turns.filter_map(turn => turn.photo)) == """
+  expect album(turns.filter_map(turn => turn.photo)).join("\n") == """
     == The album ==
     You   +3  midday   Cartwheeling on one wingtip, high in the ring, with every
                        raindrop lit.
     Rival +1  midday   Cartwheeling on one wingtip, high in the ring, with every
                        raindrop lit.
     """
-  expect album([]) == "The album is empty."
+  expect album([]) == ["The album is empty."]
 }
 
 test "the higher score wins" {
