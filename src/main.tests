@@ -39,6 +39,14 @@ test "a referee that only reads the screen agrees with every turn" with scenario
   })
 }
 
+test "the board tells of the rain under a plane, which a photograph can be against" with scenarios {
+  with_game(() => {
+    output = play("--seed 7", "s\ns\n")
+    expect lines_starting(output, "CLICK!").last()?.contains("against the rain at D8") == true
+    expect lines_starting(output, "Rival D8 ").map(line => line.ends_with("   in rain")) == [true]
+  })
+}
+
 test "the rival's maneuver doesn't depend on the player's" with scenarios {
   arguments = "--seed {each(1..=3)} --rival {each("rookie", "ace")}"
   with_game(() => {
