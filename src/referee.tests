@@ -4,7 +4,7 @@
 // A cell of the chart: its column from the west, and its row from the north, both from 0.
 data Cell { column: Int, row: Int }
 data Place { cell: Cell, altitude: Int }
-data Readout { place: Place, speed: Int, score: Int }
+data Readout { place: Place, speed: Int, score: Int, is_in_rain: Bool }
 data Move { maneuver: Text, to: Place }
 
 // The board, and what was printed after it. `wind` is one step across the chart.
@@ -63,7 +63,10 @@ fn read_readout(line: Str, name: Str) -> Readout {
   words = line.words().list()
   expect words[0] == name
   place = Place { cell: cell_named(words[1]), altitude: number(words[7]) }
-  Readout { place, speed: number(words[5]), score: number(words[10]) }
+  score = number(words[10])
+  is_in_rain = line.ends_with("score {score}   in rain")
+  expect is_in_rain or line.ends_with("score {score}")
+  Readout { place, speed: number(words[5]), score, is_in_rain }
 }
 
 fn read_move(line: Str) -> Move {
@@ -87,12 +90,14 @@ fn read_turn(text: Str) -> Turn {
   sun = step_toward(between(lines[0], "sun in the ", ","))
   expect cells_marked(chart, '☼') == [Cell { column: 8, row: 8 }.blown(sun, 8)]
 
+  // A plane hides the weather in its cell, so that's on its pilot's line.
+  hidden = [you, rival].filter(pilot => pilot.is_in_rain).map(pilot => pilot.place.cell)
   report = lines.find_where(line => line.starts_with("You: ")) else panic("the turn is flown")
   Turn {
     title: lines[0],
     sun,
     wind: step_toward(between(lines[0], "rain drifting ", " ")),
-    rain: Set.of(cells_marked(chart, '░')),
+    rain: Set.of(cells_marked(chart, '░') + hidden),
     you,
     rival,
     your_move: read_move(lines[report]),
@@ -101,8 +106,7 @@ fn read_turn(text: Str) -> Turn {
   }
 }
 
-// The rain at this turn of a pass, from 0. A plane hides the weather in its cell, so the rain is
-// pieced together from all eight charts of that sky.
+// The rain at this turn of a pass, from 0, pieced together from all eight boards of that sky.
 fn whole_rain(charts: [Turn], turn: Int) -> Set<Cell> {
   var rain = Set<Cell>()
   for index, seen in charts {
@@ -203,9 +207,11 @@ pub fn expect_fair_duel(output: Str) {
     expect speed_allows(turn.you.speed, turn.your_move.maneuver)
     expect speed_allows(turn.rival.speed, turn.rivals_move.maneuver)
 
-    // The charts of a sky only agree if the rain drifts the way that their titles say.
+    // The boards of a sky only agree if each tells of all its rain, and that drifts the way that
+    // their titles say.
     rain = whole_rain(turns[index / 8 * 8..][..8], index % 4)
-    expect turn.rain == rain.difference(Set.of([turn.you.place.cell, turn.rival.place.cell]))
+    expect turn.rain == rain
+    expect [turn.you, turn.rival].all(pilot => pilot.is_in_rain == rain.has(pilot.place.cell))
 
     (you, rival) = (turn.your_move.to, turn.rivals_move.to)
     if index % 4 < 3 {

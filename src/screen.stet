@@ -25,10 +25,18 @@ pub fn board(game: Duel, at: Int) -> Text {
   spec sun_side = shown.sky.sun.toward().name
   claim result.contains("sun in the {sun_side}, rain drifting {shown.sky.wind.name} ==")
 
-  // Each pilot's line has its own instruments and its own total.
+  // Each pilot's line has its own instruments and its own total, and then tells of any rain that
+  // its plane hides on the chart.
   spec yours = "{chart.readout("You", shown.player.plane)}   score {game.score(:player)}"
   spec theirs = "{chart.readout("Rival", shown.computer.plane)}   score {game.score(:computer)}"
-  claim result.ends_with("{yours}\n{theirs}")
+  spec your_rain = if shown.sky.is_raining(shown.player.plane.place()) { "   in rain" } else { "" }
+  spec their_rain = if shown.sky.is_raining(shown.computer.plane.place()) {
+    "   in rain"
+  } else {
+    ""
+  }
+
+  claim result.ends_with("{yours}{your_rain}\n{theirs}{their_rain}")
 
   now = game.passes[at]
   title = "Pass {at + 1} of {game.passes.size}, turn {now.turn} of {pass.last_turn}"
