@@ -10,9 +10,6 @@ SPEC.md is a brief, so these were decided here.
   from inside a shower. Distance only sets the points.
 
 These could surprise a player, and are for the owner to decide.
-- Should the board say when a plane is in rain? Today a plane hides the weather in its cell, and
-  that rain still counts: about 1 photograph in 20 is against rain that the chart didn't show. The
-  menu and `look` allow for it. Each pilot's line has room for "in rain".
 - Should rain in the rival's own cell count as behind it? Today it doesn't, and `help` doesn't say
   so. About 1 in 25 reports of "no rain behind" are of a rival at the far edge of a shower.
 - Should `--seed` repeat the computer's luck as well as the skies? Today it does, so a player who
@@ -31,6 +28,7 @@ These could surprise a player, and are for the owner to decide.
 8. At a terminal of 80 by 24 or more, I get to read every line before it scrolls away.
 9. The same seed, rival and maneuvers give the same duel, at a terminal of any height or through a
    pipe.
+10. The board tells me of all the rain that can count this turn.
 
 ## Other rules
 - A line of sight has missed a shower if it only touches its corner, or reaches it exactly at the

@@ -23,6 +23,8 @@ It needs a UTF-8 terminal of at least 80 columns by 24 rows.
 
 Type a key from the menu beside the chart, such as `hl` for a hard left. `look hl` shows how that
 would fare against each of the rival's maneuvers, `help` has the full rules, and `quit` leaves.
+A plane hides the weather in its cell, so its line under the chart says `in rain` if it's raining
+there.
 
 A duel is six passes of four turns. You fly each sky twice: first with the sun at your back, and
 then in the rival's place. A photograph is worth 1 to 3 points, more from nearer, and the higher
@@ -63,7 +65,8 @@ The screen
   altitude.
 - The board and `look` draw the sky that this turn's photographs will be judged under. Putting the
   cells into rows, and the rows on the screen, is only tested.
-- The board's title names the true sun and wind, and each pilot's line ends with its own total.
+- The board's title names the true sun and wind. Each pilot's line has its own total, and then ends
+  with `in rain` exactly when it's raining in the cell that its plane hides.
 
 ## What's only tested
 - The whole-number ring is a real rainbow's 42 degrees, to within 0.2 of a degree.

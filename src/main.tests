@@ -47,6 +47,15 @@ test "the board tells of the rain under a plane, which a photograph can be again
   })
 }
 
+test "a pilot is in rain by where the showers have drifted to" with scenarios {
+  with_game(() => {
+    wet = lines_starting(play("--seed 1", "c\n"), "You   ")[1]
+    expect wet.starts_with("You   L7 ") and wet.ends_with("   in rain")
+    dry = lines_starting(play("--seed 4", "w\n"), "You   ")[1]
+    expect dry.starts_with("You   M8 ") and dry.cut_last(' ').0.ends_with("   score")
+  })
+}
+
 test "the rival's maneuver doesn't depend on the player's" with scenarios {
   arguments = "--seed {each(1..=3)} --rival {each("rookie", "ace")}"
   with_game(() => {

@@ -4,8 +4,9 @@ import ./camera { Shot }
 import ./caption
 import ./chart
 import ./duel { Duel, Photo, Turn }
-import ./flight { Maneuver }
+import ./flight { Maneuver, Plane }
 import ./pass { Pass }
+import ./sky { Sky }
 
 const screen_columns = 80
 const chart_columns = 39
@@ -29,13 +30,10 @@ pub fn board(game: Duel, at: Int) -> Text {
   // its plane hides on the chart.
   spec yours = "{chart.readout("You", shown.player.plane)}   score {game.score(:player)}"
   spec theirs = "{chart.readout("Rival", shown.computer.plane)}   score {game.score(:computer)}"
-  spec your_rain = if shown.sky.is_raining(shown.player.plane.place()) { "   in rain" } else { "" }
-  spec their_rain = if shown.sky.is_raining(shown.computer.plane.place()) {
-    "   in rain"
-  } else {
-    ""
-  }
-
+  spec your_place = shown.player.plane.place()
+  spec their_place = shown.computer.plane.place()
+  spec your_rain = if shown.sky.is_raining(your_place) { "   in rain" } else { "" }
+  spec their_rain = if shown.sky.is_raining(their_place) { "   in rain" } else { "" }
   claim result.ends_with("{yours}{your_rain}\n{theirs}{their_rain}")
 
   now = game.passes[at]
@@ -49,10 +47,15 @@ pub fn board(game: Duel, at: Int) -> Text {
     )
     + [
       "{chart.legend}",
-      chart.readout("You", now.player.plane) + "   score {game.score(:player)}",
-      chart.readout("Rival", now.computer.plane) + "   score {game.score(:computer)}",
+      pilot_line(:player, now.player.plane, game.score(:player), now.sky),
+      pilot_line(:computer, now.computer.plane, game.score(:computer), now.sky),
     ]
   lines.join("\n")
+}
+
+fn pilot_line(seat: duel.Seat, plane: Plane, score: Int, sky: Sky) -> Text {
+  weather = if sky.is_raining(plane.place()) { "   in rain" } else { "" }
+  "{chart.readout(name(seat), plane)}   score {score}{weather}"
 }
 
 fn side_by_side(left: [Text], left_columns: Size, right: [Text]) -> List<Text> {

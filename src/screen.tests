@@ -132,6 +132,17 @@ test "a preview shows this turn's rain, and what each reply would score" (
   }
 }
 
+test "two planes over one cell both say whether it's raining there" {
+  rival = chase.computer.plane
+  player = Plane { ..rival, altitude: each(1..=5) }
+  wet = Sky { ..chase.sky, showers: [Shower { east: 0, north: 5, radius: 1 }] }
+  expect pilot_line(:player, player, 0, wet).ends_with("score 0   in rain")
+  expect pilot_line(:computer, rival, 12, wet)
+    == "Rival I4   heading N   speed 3   altitude 5 █████   score 12   in rain"
+  expect pilot_line(:player, player, 0, chase.sky).ends_with("score 0")
+  expect pilot_line(:computer, rival, 12, chase.sky).ends_with("score 12")
+}
+
 test "the board fits a terminal of 80 by 24" (seed: Int) {
   var rng = random.new(seed)
   game = Duel(edit rng)
