@@ -2,6 +2,7 @@
 import server/scenarios { HostProcess, becomes_true, run_command, start_command }
 import ./pages { Page, wait_line }
 import ./referee
+import ./transcripts
 
 // A wingover can always be flown, so this gets through a whole duel.
 const wingovers = "w\n".repeat(24)
@@ -45,6 +46,11 @@ test "the board tells of the rain under a plane, which a photograph can be again
     expect lines_starting(output, "CLICK!").last()?.contains("against the rain at D8") == true
     expect lines_starting(output, "Rival D8 ").map(line => line.ends_with("   in rain")) == [true]
   })
+}
+
+test "the opening is printed exactly, with either plane, both or neither in rain" with scenarios {
+  game = each(transcripts.openings())
+  with_game(() => { expect play("--seed {game.seed}", game.input) == game.output })
 }
 
 test "a pilot is in rain by where the showers have drifted to" with scenarios {
