@@ -9,13 +9,6 @@ SPEC.md is a brief, so these were decided here.
 - Does a photograph need anything else? No: the camera has no range and no blind spot, and works
   from inside a shower. Distance only sets the points.
 
-These could surprise a player, and are for the owner to decide.
-- Should rain in the rival's own cell count as behind it? Today it doesn't, and `help` doesn't say
-  so. About 1 in 25 reports of "no rain behind" are of a rival at the far edge of a shower.
-- Should `--seed` repeat the computer's luck as well as the skies? Today it does, so a player who
-  repeats the same maneuvers already knows the computer's. Fresh luck would keep them secret, but a
-  duel could no longer be replayed exactly.
-
 ## Rules that must always hold
 1. A photograph counts only when the rival is inside my ring with rain behind it, and then it
    always counts.

@@ -21,6 +21,9 @@ It needs a UTF-8 terminal of at least 80 columns by 24 rows.
     tmp/main --rival ace    # against the ace, who looks two
     tmp/main --seed 3       # the same skies each time. Open with w for the photograph above
 
+The seed repeats the computer's luck too, so the same seed, rival and maneuvers replay the same
+duel.
+
 Type a key from the menu beside the chart, such as `hl` for a hard left. `look hl` shows how that
 would fare against each of the rival's maneuvers, `help` has the full rules, and `quit` leaves.
 A plane hides the weather in its cell, so its line under the chart says `in rain` if it's raining

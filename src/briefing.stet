@@ -36,9 +36,10 @@ pub fn help() -> Text {
 
     Your ring is a cone that opens away from the sun and a little downward. The
     chart shows it at the rival's altitude. Rain counts if your line of sight meets
-    it beyond the rival, and before the ground or the clouds at altitude 6. The
-    showers drift a cell after the photographs. A photograph is worth 3 points from
-    within 3 cells, 2 from within 6, and otherwise 1. The higher score wins.
+    it beyond the rival, and before the ground or the clouds at altitude 6. Rain in
+    the rival's own cell isn't behind it, and doesn't count. The showers drift a
+    cell after the photographs. A photograph is worth 3 points from within 3 cells,
+    2 from within 6, and otherwise 1. The higher score wins.
     """
 }
 

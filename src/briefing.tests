@@ -18,3 +18,8 @@ test "the numbers in the help are the ones that the game uses" {
     "3 points from within {near} cells, 2 from within {middle}, and otherwise 1."
   )
 }
+
+test "the help says that rain in the rival's own cell doesn't count" {
+  page = help().words().list().join(" ")
+  expect page.contains("Rain in the rival's own cell isn't behind it, and doesn't count.")
+}
