@@ -8,6 +8,8 @@ SPEC.md is a brief, so these were decided here.
   take turns to start on that side.
 - Does a photograph need anything else? No: the camera has no range and no blind spot, and works
   from inside a shower. Distance only sets the points.
+- If I leave the duel by Ctrl-D, does a long album still wait? No: the input has ended, which prints
+  all the rest, so the album's top can scroll off. After `quit` it does wait.
 
 ## Rules that must always hold
 1. A photograph counts only when the rival is inside my ring with rain behind it, and then it
@@ -18,7 +20,8 @@ SPEC.md is a brief, so these were decided here.
 5. The computer doesn't see my maneuver before it picks its own.
 6. I always have a maneuver that I can fly, and a typing mistake never costs me a turn.
 7. The chart tells the truth: the sun and the rain that it shows are the ones that count.
-8. At a terminal of 80 by 24 or more, I get to read every line before it scrolls away.
+8. At a terminal of 80 by 24 or more, I get to read every line before it scrolls away, unless I
+   skip the waits by `quit` or the end of the input.
 9. The same seed, rival and maneuvers give the same duel, at a terminal of any height or through a
    pipe.
 10. The board tells me of all the rain that can count this turn.
@@ -38,5 +41,3 @@ SPEC.md is a brief, so these were decided here.
   `help`, an entry of the album, or the verdict and the seed's line.
 - At a wait, `quit` or the end of the input leaves the duel. Once the duel is over or I've left it,
   either one prints all the rest with no more waits. Anything else only goes on, and is never flown.
-- Input that has ended stays ended, so if I leave by Ctrl-D the album doesn't wait. After `quit` it
-  does.
