@@ -8,8 +8,6 @@ SPEC.md is a brief, so these were decided here.
   take turns to start on that side.
 - Does a photograph need anything else? No: the camera has no range and no blind spot, and works
   from inside a shower. Distance only sets the points.
-- If I leave the duel by Ctrl-D, does a long album still wait? No: the input has ended, which prints
-  all the rest, so the album's top can scroll off. After `quit` it does wait.
 
 ## Rules that must always hold
 1. A photograph counts only when the rival is inside my ring with rain behind it, and then it
@@ -25,6 +23,12 @@ SPEC.md is a brief, so these were decided here.
 9. The same seed, rival and maneuvers give the same duel, at a terminal of any height or through a
    pipe.
 10. The board tells me of all the rain that can count this turn.
+11. With `--pilots`, until both have picked, nothing on the screen depends on which maneuver the
+    first pilot picked.
+12. Two pilots get just the photographs and points that the same seed and maneuvers would give me
+    and the computer.
+13. Without `--pilots`, my typing is shown. With it, the terminal shows typing again however the
+    game ends.
 
 ## Other rules
 - A line of sight has missed a shower if it only touches its corner, or reaches it exactly at the
@@ -41,3 +45,21 @@ SPEC.md is a brief, so these were decided here.
   `help`, an entry of the album, or the verdict and the seed's line.
 - At a wait, `quit` or the end of the input leaves the duel. Once the duel is over or I've left it,
   either one prints all the rest with no more waits. Anything else only goes on, and is never flown.
+- Leaving by Ctrl-D prints the album with no waits, so its top can scroll off. After `quit` it waits.
+
+With `--pilots`:
+- Any other value than two names, or any `--rival` with it, exits with 2 and only an error that names
+  `--pilots`. Names are printed as typed.
+- A seed gives the skies and starts that it gives against the computer, with the first-named pilot
+  in my seat.
+- Each pilot's board, `look KEY` and refusals are from that pilot's own seat, and still say "you" and
+  "the rival". Only the two lines under the chart have names, the picker's first.
+- A look, `help` or a mistake asks the same pilot again, and leaves the other's pick as it was.
+- If either pilot leaves, a pick that was waiting for the other's is neither flown nor revealed.
+- A report gives the first-named pilot's maneuver first. Under the chart and in the album, names are
+  padded to the longer name and one space. A CLICK line of over 80 columns breaks at the last space
+  that fits.
+- The wait before a pass or after a photograph comes once, and the second pilot's board follows the
+  first's pick at once. From a pipe or a file, the lines are read in the order of picking.
+- At a terminal, nothing that's typed is shown, even at a wait. Backspace still works, and Ctrl-C
+  still stops the game.
