@@ -72,9 +72,9 @@ fn cell(sky: Sky, player: Plane, rival: Plane, at: Point) -> Text {
   }
 }
 
-pub fn readout(name: Str, plane: Plane) -> Text {
+pub fn readout(label: Str, plane: Plane) -> Text {
   gauge = "█".repeat(plane.altitude) + "·".repeat(ceiling - plane.altitude)
   place = cell_name(plane.place()).pad_end(4)
   heading = plane.heading.letters.pad_end(3)
-  "{name.pad_end(6)}{place} heading {heading} speed {plane.speed}   altitude {plane.altitude} {gauge}"
+  "{label}{place} heading {heading} speed {plane.speed}   altitude {plane.altitude} {gauge}"
 }

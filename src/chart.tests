@@ -66,7 +66,7 @@ test "planes that share a cell are both shown" {
 }
 
 test "the readout gives the cell, heading, speed and altitude" {
-  expect readout("You", player) == "You   I12  heading NE  speed 2   altitude 3 ███··"
+  expect readout("You   ", player) == "You   I12  heading NE  speed 2   altitude 3 ███··"
   expect cell_name(Point { east: -8, north: 8, up: 0 }) == "A1"
   expect cell_name(Point { east: 8, north: -8, up: 0 }) == "Q17"
 }

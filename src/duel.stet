@@ -6,7 +6,12 @@ import ./grid { Point }
 import ./pass { Framing, Pass, has_the_sun }
 import ./sky { Sky, Sun }
 
+// When two people fly, the second sits in the computer's seat.
 pub type Seat = player | computer
+
+pub fn Seat.other(self) -> Seat {
+  if self is :player { :computer } else { :player }
+}
 
 // `maneuver` is what the subject was flying, and `rain` is the nearest rain behind it.
 pub data Photo {
@@ -115,6 +120,11 @@ pub fn Duel.new(edit rng: random.Rng) -> Duel {
 
 // The position of the pass that's being flown, or none if the duel is over.
 pub fn Duel.current(self) -> Int? { @passes.find_where(each => not each.is_over()) }
+
+// The pass as this seat's pilot sees it, in which that pilot is the player.
+pub fn Duel.seen_from(self, at: Int, seat: Seat) -> Pass {
+  if seat is :player { @passes[at] } else { @passes[at].swapped() }
+}
 
 pub fn Duel.score(self, seat: Seat) -> Int {
   claim result == @album.sum(photo => points_for(seat, photo))

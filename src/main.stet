@@ -61,7 +61,7 @@ fn ask(game: Duel, at: Int, edit pager: Pager) -> Maneuver? {
   }
 
   now = game.passes[at]
-  var reply: List<Text> = ["\n{screen.board(game, at)}"]
+  var reply: List<Text> = ["\n{screen.board(game, at, :player, none)}"]
   while pager.show(reply) {
     line = try pager.ask(question)
     order = command.parse(line, now.player.plane) catch mistake {
@@ -72,7 +72,7 @@ fn ask(game: Duel, at: Int, edit pager: Pager) -> Maneuver? {
     reply = match order {
       :fly(maneuver) => return maneuver
       :look(maneuver) => ["\n{screen.preview(now, maneuver)}"]
-      :redraw => ["\n{screen.board(game, at)}"]
+      :redraw => ["\n{screen.board(game, at, :player, none)}"]
       :help => briefing.help().split_text("\n\n").map(paragraph => "\n{paragraph}")
       :quit => return none
     }
@@ -122,7 +122,7 @@ fn main() -> u8 {
     if is_new_pass and not pager.show(["\n{briefing.new_pass(at)}"]) { break }
     if (is_new_pass or has_new_photo) and not pager.wait() { break }
     turn = play_turn(edit game, at, options.rival, edit rng, edit pager) else break
-    is_playing = pager.show(["\n{screen.report(turn)}"])
+    is_playing = pager.show(["\n{screen.report(turn, none)}"])
     has_new_photo = turn.photo is not none
   }
 
@@ -130,12 +130,12 @@ fn main() -> u8 {
   is_over = game.current() is none
   if is_over and has_new_photo and not pager.wait() { pager.stop_waiting() }
   outcome: Text = if is_over {
-    screen.verdict(game.score(:player), game.score(:computer))
+    screen.verdict(game.score(:player), game.score(:computer), none)
   } else {
     "You land early."
   }
 
   farewell = "\n{outcome}\nTo fly these skies again, add --seed {seed}"
-  pager.show_ending([""] + screen.album(game.album) + [farewell])
+  pager.show_ending([""] + screen.album(game.album, none) + [farewell])
   0
 }

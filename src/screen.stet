@@ -1,25 +1,27 @@
 // The text that the player reads before and after each turn.
 import unicode/wrapping
-import ./camera { Shot }
 import ./caption
 import ./chart
-import ./duel { Duel, Photo, Turn }
+import ./duel { Duel, Photo, Seat, Turn }
 import ./flight { Maneuver, Plane }
 import ./pass { Pass }
+import ./pilots { Names, label, name }
 import ./sky { Sky }
 
 const screen_columns = 80
 const chart_columns = 39
 const print_columns = 28
 
-// The chart with the menu beside it, and the instruments below.
-pub fn board(game: Duel, at: Int) -> Text {
+// The chart with the menu beside it, and the instruments below, all from this seat.
+pub fn board(game: Duel, at: Int, seat: Seat, names: Names?) -> Text {
   spec shown = game.passes[at]
+  spec you = if seat is :player { shown.player.plane } else { shown.computer.plane }
+  spec them = if seat is :player { shown.computer.plane } else { shown.player.plane }
 
   // The chart is of the sky that this turn's photographs will be judged under.
   claim chart.draw called
   claim before chart.draw(sky, player, rival) {
-    sky == shown.sky and player == shown.player.plane and rival == shown.computer.plane
+    sky == shown.sky and player == you and rival == them
   }
 
   // The title gives the side that the light comes from, and the way that the showers will drift.
@@ -28,15 +30,14 @@ pub fn board(game: Duel, at: Int) -> Text {
 
   // Each pilot's line has its own instruments and its own total, and then tells of any rain that
   // its plane hides on the chart.
-  spec yours = "{chart.readout("You", shown.player.plane)}   score {game.score(:player)}"
-  spec theirs = "{chart.readout("Rival", shown.computer.plane)}   score {game.score(:computer)}"
-  spec your_place = shown.player.plane.place()
-  spec their_place = shown.computer.plane.place()
-  spec your_rain = if shown.sky.is_raining(your_place) { "   in rain" } else { "" }
-  spec their_rain = if shown.sky.is_raining(their_place) { "   in rain" } else { "" }
+  spec yours = "{chart.readout(label(seat, names), you)}   score {game.score(seat)}"
+  spec other = seat.other()
+  spec theirs = "{chart.readout(label(other, names), them)}   score {game.score(other)}"
+  spec your_rain = if shown.sky.is_raining(you.place()) { "   in rain" } else { "" }
+  spec their_rain = if shown.sky.is_raining(them.place()) { "   in rain" } else { "" }
   claim result.ends_with("{yours}{your_rain}\n{theirs}{their_rain}")
 
-  now = game.passes[at]
+  now = game.seen_from(at, seat)
   title = "Pass {at + 1} of {game.passes.size}, turn {now.turn} of {pass.last_turn}"
   weather = "{now.sky.sun.name} sun in the {now.sky.sun.toward().name}"
   lines: List<Text> = ["== {title}: {weather}, rain drifting {now.sky.wind.name} =="]
@@ -47,15 +48,15 @@ pub fn board(game: Duel, at: Int) -> Text {
     )
     + [
       "{chart.legend}",
-      pilot_line(:player, now.player.plane, game.score(:player), now.sky),
-      pilot_line(:computer, now.computer.plane, game.score(:computer), now.sky),
+      pilot_line(label(seat, names), now.player.plane, game.score(seat), now.sky),
+      pilot_line(label(seat.other(), names), now.computer.plane, game.score(seat.other()), now.sky),
     ]
   lines.join("\n")
 }
 
-fn pilot_line(seat: duel.Seat, plane: Plane, score: Int, sky: Sky) -> Text {
+fn pilot_line(who: Str, plane: Plane, score: Int, sky: Sky) -> Text {
   weather = if sky.is_raining(plane.place()) { "   in rain" } else { "" }
-  "{chart.readout(name(seat), plane)}   score {score}{weather}"
+  "{chart.readout(who, plane)}   score {score}{weather}"
 }
 
 fn side_by_side(left: [Text], left_columns: Size, right: [Text]) -> List<Text> {
@@ -129,21 +130,21 @@ pub fn preview(now: Pass, maneuver: Maneuver) -> Text {
 }
 
 fn outcome(turn: Turn) -> Text {
-  if turn.photo is some(photo) { return "{name(photo.taker)} +{photo.framing().points}" }
+  if turn.photo is some(photo) { return "{name(photo.taker, none)} +{photo.framing().points}" }
 
   if turn.player.shot is :no_rain or turn.computer.shot is :no_rain { "no rain" } else { "-" }
 }
 
-table name(seat: duel.Seat) -> Str {
-  :player   => "You"
-  :computer => "Rival"
-}
-
 // Reveals both maneuvers, and says what the cameras saw.
-pub fn report(turn: Turn) -> Text {
-  var lines: List<Text> = [flown(:player, turn.player), flown(:computer, turn.computer)]
+pub fn report(turn: Turn, names: Names?) -> Text {
+  var lines: List<Text> = [
+    flown(:player, turn.player, names),
+    flown(:computer, turn.computer, names),
+  ]
   if turn.photo is some(photo) {
-    who = if photo.taker is :player {
+    who: Text = if names is some(both) {
+      "{both.at(photo.taker)} photographs {both.at(photo.taker.other())}"
+    } else if photo.taker is :player {
       "You photograph the rival"
     } else {
       "The rival photographs you"
@@ -151,52 +152,70 @@ pub fn report(turn: Turn) -> Text {
 
     worth = photo.framing().points.with_noun("point", "points")
     backdrop = "against the rain at {chart.cell_name(photo.rain)}"
-    lines.push("CLICK! {who} {backdrop}: a {photo.framing().title}, {worth}.")
+    lines += wrap("CLICK! {who} {backdrop}: a {photo.framing().title}, {worth}.", screen_columns)
     words = wrap("\"{caption.words(photo)}\"", screen_columns - print_columns)
     lines += side_by_side(caption.print(photo), print_columns, ["", "", ""] + words)
   } else {
-    lines.push("{miss(turn.player.shot, turn.computer.shot)}")
+    lines.push(miss(turn, names))
   }
 
   lines.join("\n")
 }
 
-fn flown(seat: duel.Seat, move: duel.Move) -> Text {
+fn flown(seat: Seat, move: duel.Move, names: Names?) -> Text {
   place = chart.cell_name(move.plane.place())
-  "{name(seat)}: {move.maneuver.title}, to {place} at altitude {move.plane.altitude}."
+  "{name(seat, names)}: {move.maneuver.title}, to {place} at altitude {move.plane.altitude}."
 }
 
-fn miss(by_player: Shot, by_computer: Shot) -> Str {
-  if by_player is :no_rain {
-    return "No photograph. The rival was in your ring, but with no rain behind."
-  }
-
-  if by_computer is :no_rain {
-    return "No photograph. You were in the rival's ring, but with no rain behind."
-  }
-
+fn miss(turn: Turn, names: Names?) -> Text {
+  if turn.player.shot is :no_rain { return dry_miss(:player, names) }
+  if turn.computer.shot is :no_rain { return dry_miss(:computer, names) }
   "No photograph. Neither of you was in the other's ring."
+}
+
+fn dry_miss(taker: Seat, names: Names?) -> Text {
+  who: Text = if names is some(both) {
+    "{both.at(taker.other())} was in {both.at(taker)}'s"
+  } else if taker is :player {
+    "The rival was in your"
+  } else {
+    "You were in the rival's"
+  }
+
+  "No photograph. {who} ring, but with no rain behind."
 }
 
 // The captions of the photographs that counted, in the order that they were taken: a title, and
 // then an entry for each.
-pub fn album(photos: [Photo]) -> List<Text> {
+pub fn album(photos: [Photo], names: Names?) -> List<Text> {
   if photos.is_empty() { return ["The album is empty."] }
 
   var blocks: List<Text> = ["== The album =="]
   for photo in photos {
-    label = "{name(photo.taker).pad_end(6)}+{photo.framing().points}  {photo.sun.name.pad_end(9)}"
-    lines = wrap(caption.words(photo), screen_columns - label.size)
-    blocks.push(label + lines.join("\n" + " ".repeat(label.size)))
+    heading = "{label(photo.taker, names)}+{photo.framing().points}  {photo.sun.name.pad_end(9)}"
+    lines = wrap(caption.words(photo), screen_columns - heading.size)
+    blocks.push(heading + lines.join("\n" + " ".repeat(heading.size)))
   }
 
   blocks
 }
 
-pub fn verdict(yours: Int, theirs: Int) -> Text {
-  claim result.starts_with("You win") == (yours > theirs)
-  claim result.starts_with("The rival wins") == (yours < theirs)
+pub fn verdict(yours: Int, theirs: Int, names: Names?) -> Text {
+  claim if names is none { result.starts_with("You win") == (yours > theirs) }
+  claim if names is none { result.starts_with("The rival wins") == (yours < theirs) }
+  claim if names is some(both) and yours > theirs { result.starts_with("{both.first} wins") }
+  claim if names is some(both) and yours < theirs { result.starts_with("{both.second} wins") }
+  claim if yours == theirs { result.starts_with("It's a draw") }
 
-  if yours > theirs { return "You win, {yours} to {theirs}!" }
-  if yours < theirs { "The rival wins, {theirs} to {yours}." } else { "It's a draw, {yours} all." }
+  if yours == theirs { return "It's a draw, {yours} all." }
+  if names is some(both) {
+    winner = both.at(if yours > theirs { :player } else { :computer })
+    return "{winner} wins, {max(yours, theirs)} to {min(yours, theirs)}!"
+  }
+
+  if yours > theirs {
+    "You win, {yours} to {theirs}!"
+  } else {
+    "The rival wins, {theirs} to {yours}."
+  }
 }

@@ -30,7 +30,7 @@ test "a preview moves the player's ring, and lists the rival's replies" {
 }
 
 test "the report reveals both maneuvers, and who scored" {
-  expect report(duel.foresee(chase, :throttle, :wingover)) == """
+  expect report(duel.foresee(chase, :throttle, :wingover), none) == """
     You: full throttle, to I8 at altitude 5.
     Rival: wingover, to I5 at altitude 5.
     CLICK! You photograph the rival against the rain at I3: a close-up, 3 points.
@@ -42,17 +42,18 @@ test "the report reveals both maneuvers, and who scored" {
     ░░░░'=.           .='░░░░
     ░░░░░░░'-=======-'░░░░░░░
     """
-  expect report(duel.foresee(chase.swapped(), :wingover, :wingover))
+  expect report(duel.foresee(chase.swapped(), :wingover, :wingover), none)
     .contains("CLICK! The rival photographs you against the rain at I3: a long shot, 1 point.")
 }
 
 test "the report says why there's no photograph" {
   dry = Pass { ..chase, sky: Sky { ..chase.sky, showers: [] } }
-  expect report(duel.foresee(dry, :straight, :wingover)).contains("rival was in your ring, but")
-  expect report(duel.foresee(dry.swapped(), :wingover, :straight))
+  expect report(duel.foresee(dry, :straight, :wingover), none)
+    .contains("rival was in your ring, but")
+  expect report(duel.foresee(dry.swapped(), :wingover, :straight), none)
     .contains("You were in the rival's")
   backlit = Pass { ..chase, sky: Sky { ..chase.sky, sun: :morning } }
-  expect report(duel.foresee(backlit, :straight, :wingover)).contains("Neither of you")
+  expect report(duel.foresee(backlit, :straight, :wingover), none).contains("Neither of you")
 }
 
 // Flies both planes at random, and stops partway through the duel.
@@ -83,10 +84,14 @@ fn chart_of(sky: Sky, player: Plane, rival: Plane) -> List<Text> {
   chart.draw(sky, player, rival).map(line => "{line.trim_end()}")
 }
 
-test "the board shows this turn's chart and the player's menu" (seed: Int, turns: TurnsFlown) {
+test "the board shows this turn's chart and the seat's menu" (
+  seed: Int,
+  turns: TurnsFlown,
+  seat: Seat,
+) {
   game = partly_flown(seed, turns)
-  now = game.passes[turns / 4]
-  shown = board(game, turns / 4)
+  now = if seat is :player { game.passes[turns / 4] } else { game.passes[turns / 4].swapped() }
+  shown = board(game, turns / 4, seat, none)
   expect shown.starts_with("== Pass {turns / 4 + 1} of 6, turn {turns % 4 + 1} of 4: ")
 
   (drawn, side) = chart_and_side(shown)
@@ -136,18 +141,18 @@ test "two planes over one cell both say whether it's raining there" {
   rival = chase.computer.plane
   player = Plane { ..rival, altitude: each(1..=5) }
   wet = Sky { ..chase.sky, showers: [Shower { east: 0, north: 5, radius: 1 }] }
-  expect pilot_line(:player, player, 0, wet).ends_with("score 0   in rain")
-  expect pilot_line(:computer, rival, 12, wet)
+  expect pilot_line("You   ", player, 0, wet).ends_with("score 0   in rain")
+  expect pilot_line("Rival ", rival, 12, wet)
     == "Rival I4   heading N   speed 3   altitude 5 █████   score 12   in rain"
-  expect pilot_line(:player, player, 0, chase.sky).ends_with("score 0")
-  expect pilot_line(:computer, rival, 12, chase.sky).ends_with("score 12")
+  expect pilot_line("You   ", player, 0, chase.sky).ends_with("score 0")
+  expect pilot_line("Rival ", rival, 12, chase.sky).ends_with("score 12")
 }
 
 test "the board fits a terminal of 80 by 24" (seed: Int) {
   var rng = random.new(seed)
   game = Duel(edit rng)
   for at in 0..game.passes.size {
-    lines = board(game, at).lines().map(line => line.char_count())
+    lines = board(game, at, :player, none).lines().map(line => line.char_count())
     expect lines.size <= 23 and lines.all(width => width <= 80)
   }
 }
@@ -157,18 +162,74 @@ test "the album lists each photograph with its taker and its points" {
     duel.foresee(chase, :throttle, :wingover),
     duel.foresee(chase.swapped(), :wingover, :wingover),
   ]
-  expect album(turns.filter_map(turn => turn.photo)).join("\n") == """
+  expect album(turns.filter_map(turn => turn.photo), none).join("\n") == """
     == The album ==
     You   +3  midday   Cartwheeling on one wingtip, high in the ring, with every
                        raindrop lit.
     Rival +1  midday   Cartwheeling on one wingtip, high in the ring, with every
                        raindrop lit.
     """
-  expect album([]) == ["The album is empty."]
+  expect album([], none) == ["The album is empty."]
 }
 
 test "the higher score wins" {
-  expect verdict(7, 5) == "You win, 7 to 5!"
-  expect verdict(5, 7) == "The rival wins, 7 to 5."
-  expect verdict(4, 4) == "It's a draw, 4 all."
+  expect verdict(7, 5, none) == "You win, 7 to 5!"
+  expect verdict(5, 7, none) == "The rival wins, 7 to 5."
+  expect verdict(4, 4, none) == "It's a draw, 4 all."
+}
+
+const ann_and_bob = Names { first: "Ann", second: "Bob" }
+const longest_names = Names { first: "Alexandria", second: "Maximilian" }
+
+test "names only change the two lines under the chart, and the picker's is first" (
+  seed: Int,
+  turns: TurnsFlown,
+  seat: Seat,
+) {
+  game = partly_flown(seed, turns)
+  named = board(game, turns / 4, seat, longest_names)
+  expect named.lines()[..20] == board(game, turns / 4, seat, none).lines()[..20]
+  expect named.lines().all(line => line.char_count() <= 80)
+
+  solo = board(game, turns / 4, :player, none)
+  first = solo.lines()[20].replace("You   ", "Alexandria ")
+  second = solo.lines()[21].replace("Rival ", "Maximilian ")
+  expect named.lines()[20..].join("\n")
+    == if seat is :player { "{first}\n{second}" } else { "{second}\n{first}" }
+}
+
+test "a report names both pilots, and gives the first-named one's maneuver first" {
+  expect report(duel.foresee(chase.swapped(), :wingover, :throttle), ann_and_bob).starts_with("""
+    Ann: wingover, to I5 at altitude 5.
+    Bob: full throttle, to I8 at altitude 5.
+    CLICK! Bob photographs Ann against the rain at I3: a close-up, 3 points.
+    """)
+
+  dry = Pass { ..chase, sky: Sky { ..chase.sky, showers: [] } }
+  expect report(duel.foresee(dry, :straight, :wingover), ann_and_bob)
+    .ends_with("\nNo photograph. Bob was in Ann's ring, but with no rain behind.")
+  expect report(duel.foresee(dry.swapped(), :wingover, :straight), ann_and_bob)
+    .ends_with("\nNo photograph. Ann was in Bob's ring, but with no rain behind.")
+}
+
+test "a CLICK line of over 80 columns breaks at the last space that fits" {
+  (names, ending) = each(
+    ("Alexandria,Anna", "3 points."),
+    ("Alexandria,Annie", "3\npoints."),
+    ("Alexandria,Maximilian", "3\npoints."),
+  )
+  who = names.replace(",", " photographs ")
+  expect report(duel.foresee(chase, :throttle, :wingover), Names.parse(names))
+    .contains("\nCLICK! {who} against the rain at I3: a close-up, {ending}\n░")
+}
+
+test "the album and the verdict name the pilots" {
+  photo = duel.foresee(chase, :throttle, :wingover).photo else panic("the rival can't dodge")
+  expect album([photo], Names.parse("Jo,Maximilian"))[1] == """
+    Jo         +3  midday   Cartwheeling on one wingtip, high in the ring, with
+                            every raindrop lit.
+    """
+  expect verdict(7, 5, ann_and_bob) == "Ann wins, 7 to 5!"
+  expect verdict(5, 7, ann_and_bob) == "Bob wins, 7 to 5!"
+  expect verdict(4, 4, ann_and_bob) == "It's a draw, 4 all."
 }

@@ -1,0 +1,37 @@
+test "two names of 1 to 10 letters are kept as typed" {
+  (first, second) = each(("Ann", "Bob"), ("a", "Z"), ("aLEXANDRIA", "Alexandriz"), ("Al", "Ali"))
+  expect Names.parse("{first},{second}") == Names { first, second }
+}
+
+test "anything else isn't a pair of names" {
+  text = each(
+    "",
+    ",",
+    "Ann",
+    "Ann,",
+    ",Bob",
+    "Ann,Bob,",
+    "Ann,Bob,Cy",
+    "Ann,Ann",
+    "Ann,aNN",
+    "Ann, Bob",
+    "Ann Bob",
+    "Ann,B0b",
+    "Zoë,Bob",
+    "Mary-Jo,Bob",
+    "Ann,Bob\n",
+    "Alexandrina,Bob",
+    "Bob,Alexandrina",
+    "@,Bob",
+    "[,Bob",
+    "`,Bob",
+    "\{,Bob",
+  )
+  expect Names.parse(text) is none
+}
+
+test "a label is padded to the longer name and one space" {
+  expect Seat.all.map(seat => label(seat, none)) == ["You   ", "Rival "]
+  expect Seat.all.map(seat => label(seat, Names.parse("Jo,Maria"))) == ["Jo    ", "Maria "]
+  expect Seat.all.map(seat => label(seat, Names.parse("Ann,B"))) == ["Ann ", "B   "]
+}
