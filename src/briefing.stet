@@ -1,5 +1,7 @@
 // What the player is told about the rules.
+import ./duel
 import ./flight { Maneuver }
+import ./pilots { Names }
 
 pub const welcome = """
   FRAMED IN THE RAINBOW
@@ -11,6 +13,11 @@ pub const welcome = """
 
   In the menu, "snap" counts the rival's maneuvers that would give you a
   photograph, and "risk" counts those that would give the rival one.
+  """
+
+pub const sharing = """
+  You share the keyboard, and the pilot with the sun picks first. What you type
+  isn't shown, but you can both see what a look prints.
   """
 
 pub fn help() -> Text {
@@ -44,10 +51,17 @@ pub fn help() -> Text {
 }
 
 // Introduces the pass at this position in the schedule.
-pub fn new_pass(at: Int) -> Str {
-  if at % 2 == 0 {
-    "A new sky. You have the sun at your back, so go and get the picture."
+pub fn new_pass(at: Int, names: Names?) -> Text {
+  claim if names is some(both) {
+    result.ends_with(". {both.at(duel.sunny_seat(at))} has the sun.")
+  }
+
+  sky = if at % 2 == 0 { "A new sky" } else { "The same sky again, with places traded" }
+  seat = duel.sunny_seat(at)
+  if names is some(both) { return "{sky}. {both.at(seat)} has the sun." }
+  if seat is :player {
+    "{sky}. You have the sun at your back, so go and get the picture."
   } else {
-    "The same sky again, with places traded. The rival has the sun, so hide."
+    "{sky}. The rival has the sun, so hide."
   }
 }

@@ -96,6 +96,11 @@ pub fn schedule(edit rng: random.Rng) -> List<Pass> {
   [morning, morning.swapped(), midday, midday.swapped(), evening, evening.swapped()]
 }
 
+// The seat that starts the pass at this position on the sun's side.
+pub fn sunny_seat(at: Int) -> Seat {
+  if at % 2 == 0 { :player } else { :computer }
+}
+
 // `passes` has those that are over, then the one being flown, and then those to come.
 pub type Duel { pub readonly passes: List<Pass>, pub readonly album: List<Photo> }
   // Every point that a pilot has is for one of its photographs in the album.
@@ -113,6 +118,11 @@ pub fn Duel.new(edit rng: random.Rng) -> Duel {
     first.sky.sun == sun
       and has_the_sun(sun, first.player, first.computer)
       and result.passes[2 * pair + 1] == first.swapped()
+  }
+
+  claim every at in 0..6 {
+    seen = result.seen_from(at, sunny_seat(at))
+    has_the_sun(seen.sky.sun, seen.player, seen.computer)
   }
 
   Duel { passes: schedule(edit rng), album: [] }

@@ -5,37 +5,50 @@ import random
 import ./briefing
 import ./command
 import ./computer { Skill }
-import ./duel { Duel, Turn }
+import ./duel { Duel, Seat, Turn }
 import ./flight { Maneuver }
 import ./pager { Pager }
+import ./pilots { Names }
 import ./screen
 
 // A flying duel in which you photograph your rival inside your own rainbow.
 data Options {
   rival: Skill = :rookie,  // how good the computer is
+  pilots: Names?,          // two people share the keyboard, as in --pilots Ann,Bob
   seed: u64?,              // fly the same skies again
 }
 
-Options is cli.Cli { rival as "--rival" }
+Options is cli.Cli { rival as "--rival", pilots as "--pilots A,B" }
 
-// There's no other way to fly a turn or to consult the computer, so play_turn's claims cover them
-// all.
-claim never uses Duel.fly except [play_turn]
+// There's no other way to fly a turn or to consult the computer, so these functions' claims cover
+// them all.
+claim never uses Duel.fly except [play_turn, play_shared_turn]
 claim never uses computer.choose except [play_turn]
 
 // All of the duel's text goes through the pager, which has to count every row.
 claim never uses Console except [Pager.show, Pager.show_ending, Pager.ask, cli.read, cli.report]
 
-// The rival is the one that the player asked for.
+// The rival is the one that the player asked for, and two pilots never meet the computer.
 claim before play_turn(skill: flown) {
-  any cli.read<Options>(_, _, _, _, _) returned options { flown == options.rival }
+  any cli.read<Options>(_, _, _, _, _) returned options {
+    options.pilots is none and flown == options.rival
+  }
 }
 
-const question = "Your maneuver? (or: look KEY, help, quit)"
+claim before play_shared_turn(names: flying) {
+  any cli.read<Options>(_, _, _, _, _) returned options { options.pilots == flying }
+}
 
-// Asks until the player names a maneuver that can be flown. Returns none if the player leaves.
-fn ask(game: Duel, at: Int, edit pager: Pager) -> Maneuver? {
-  claim if succeeds and result is some(maneuver) { game.passes[at].player.plane.can_fly(maneuver) }
+fn question(seat: Seat, names: Names?) -> Text {
+  whose: Text = if names is some(both) { "{both.at(seat)}, your" } else { "Your" }
+  "{whose} maneuver? (or: look KEY, help, quit)"
+}
+
+// Asks until this seat's pilot names a maneuver that can be flown. Returns none if the pilot
+// leaves.
+fn ask(game: Duel, at: Int, seat: Seat, names: Names?, edit pager: Pager) -> Maneuver? {
+  spec own = if seat is :player { game.passes[at].player } else { game.passes[at].computer }
+  claim if succeeds and result is some(maneuver) { own.plane.can_fly(maneuver) }
 
   // A mistake, a look or a request for help neither flies a maneuver nor ends the duel.
   claim if succeeds and result is some(maneuver) { last command.parse returned :fly(maneuver) }
@@ -45,25 +58,28 @@ fn ask(game: Duel, at: Int, edit pager: Pager) -> Maneuver? {
       or (last io.Reader.read_line returned some(typed) and command.is_quit(typed))
   }
 
-  // What's parsed is the line that was just typed, for the player's own plane, and never one that
+  // What's parsed is the line that was just typed, for the pilot's own plane, and never one that
   // was typed at a wait.
   claim before command.parse(typed, plane) {
     last io.Reader.read_line returned some(typed)
       and last Pager.ask(_, prompt) returned some(typed)
-      and prompt == question
-      and plane == game.passes[at].player.plane
+      and prompt == question(seat, names)
+      and plane == own.plane
   }
 
-  // The player is only shown the pass that's being flown.
-  claim before screen.board(shown, position) { shown == game and position == at }
+  // The pilot is only shown the pass that's being flown, and from its own seat.
+  claim before screen.board(shown, position, viewer, called) {
+    shown == game and position == at and viewer == seat and called == names
+  }
+
   claim before screen.preview(shown, maneuver) {
-    shown == game.passes[at] and last command.parse returned :look(maneuver)
+    shown == game.seen_from(at, seat) and last command.parse returned :look(maneuver)
   }
 
-  now = game.passes[at]
-  var reply: List<Text> = ["\n{screen.board(game, at, :player, none)}"]
+  now = game.seen_from(at, seat)
+  var reply: List<Text> = ["\n{screen.board(game, at, seat, names)}"]
   while pager.show(reply) {
-    line = try pager.ask(question)
+    line = try pager.ask(question(seat, names))
     order = command.parse(line, now.player.plane) catch mistake {
       reply = [mistake.advice()]
       continue
@@ -72,7 +88,7 @@ fn ask(game: Duel, at: Int, edit pager: Pager) -> Maneuver? {
     reply = match order {
       :fly(maneuver) => return maneuver
       :look(maneuver) => ["\n{screen.preview(now, maneuver)}"]
-      :redraw => ["\n{screen.board(game, at, :player, none)}"]
+      :redraw => ["\n{screen.board(game, at, seat, names)}"]
       :help => briefing.help().split_text("\n\n").map(paragraph => "\n{paragraph}")
       :quit => return none
     }
@@ -92,13 +108,16 @@ fn play_turn(
   proved require game.current() == at
 
   // The computer commits before the player is asked, and never gets to think again.
-  claim before ask(_, _, _) { computer.choose returned _ }
+  claim before ask(_, _, _, _, _) { computer.choose returned _ }
   claim computer.choose.calls.size <= 1
   claim before Duel.fly(by_computer: flown) { computer.choose returned flown }
 
   // Both pick for the pass as it stands, and nothing is printed here that could give the pick away.
   claim before computer.choose(seen, level, _) { seen == (old game).passes[at] and level == skill }
-  claim before ask(shown, position, _) { shown == old game and position == at }
+  claim before ask(shown, position, seat, names, _) {
+    shown == old game and position == at and seat == :player and names is none
+  }
+
   claim never uses Console except [ask]
 
   // One turn is flown, with the player's own maneuver, or none at all if the player leaves.
@@ -107,22 +126,81 @@ fn play_turn(
   claim if succeeds and result is some(turn) { Duel.fly returned turn } else { game == old game }
 
   secret = computer.choose(game.passes[at], skill, edit rng)
-  maneuver = try ask(game, at, edit pager)
+  maneuver = try ask(game, at, :player, none, edit pager)
   game.fly(at, maneuver, secret)
 }
 
+// A turn of two people. Returns none if either leaves.
+fn play_shared_turn(edit game: Duel, at: Int, names: Names, edit pager: Pager) -> Turn? {
+  proved require game.current() == at
+
+  // The pilot with the sun picks first, and the other is only asked once that pick is made.
+  claim ask.calls.size <= 2
+  claim before ask(seat: asked) {
+    if ask never called {
+      asked == duel.sunny_seat(at)
+    } else {
+      asked != duel.sunny_seat(at) and last ask returned some(_)
+    }
+  }
+
+  // Both pick for the pass as it stands, and nothing is printed here that could give a pick away.
+  claim before ask(shown, position, _, called, _) {
+    shown == old game and position == at and called == names
+  }
+
+  claim never uses Console except [ask]
+
+  // One turn is flown, with each pilot's own maneuver, or none at all if either leaves.
+  claim before Duel.fly(_, _, by_first, by_second) {
+    ask(seat: Seat.player) returned some(by_first)
+      and ask(seat: Seat.computer) returned some(by_second)
+  }
+
+  claim Duel.fly.calls.size <= 1
+  claim if succeeds and result is some(turn) { Duel.fly returned turn } else { game == old game }
+
+  leader = duel.sunny_seat(at)
+  secret = try ask(game, at, leader, names, edit pager)
+  reply = try ask(game, at, leader.other(), names, edit pager)
+  if leader is :player { game.fly(at, secret, reply) } else { game.fly(at, reply, secret) }
+}
+
+fn is_given(option: Str) -> Bool { Env.args().any(word => word.cut('=').0 == option) }
+
+// cli can't tell `--rival rookie` from its default. Nor would it name --pilots in its error for a
+// bad --rival, or for a stray word as in `--pilots Ann Bob`.
+fn read_options() -> Options {
+  if is_given("--pilots") and is_given("--rival") {
+    fail cli.invalid("rainbow", "--pilots can't be used with --rival")
+  }
+
+  cli.read<Options>("rainbow") catch e {
+    if e.reason is not :no_operands or not is_given("--pilots") { fail e }
+    fail cli.invalid("rainbow", "--pilots takes two names and a comma, with no spaces")
+  }
+}
+
 fn main() -> u8 {
-  options = cli.read<Options>("rainbow") catch e { return cli.report(e) }
+  options = read_options() catch e { return cli.report(e) }
+  names = options.pilots
   seed = options.seed else u64(Random.below(1_000_000))
   var rng = random.new(seed), pager = Pager()
   var game = Duel(edit rng), has_new_photo = false
-  var is_playing = pager.show([briefing.welcome])
+  var is_playing =
+    pager.show([briefing.welcome]) and (names is none or pager.show(["\n{briefing.sharing}"]))
   while is_playing and game.current() is some(at) {
     is_new_pass = game.passes[at].turn == 1
-    if is_new_pass and not pager.show(["\n{briefing.new_pass(at)}"]) { break }
+    if is_new_pass and not pager.show(["\n{briefing.new_pass(at, names)}"]) { break }
     if (is_new_pass or has_new_photo) and not pager.wait() { break }
-    turn = play_turn(edit game, at, options.rival, edit rng, edit pager) else break
-    is_playing = pager.show(["\n{screen.report(turn, none)}"])
+    played = if names is some(both) {
+      play_shared_turn(edit game, at, both, edit pager)
+    } else {
+      play_turn(edit game, at, options.rival, edit rng, edit pager)
+    }
+
+    turn = played else break
+    is_playing = pager.show(["\n{screen.report(turn, names)}"])
     has_new_photo = turn.photo is not none
   }
 
@@ -130,12 +208,12 @@ fn main() -> u8 {
   is_over = game.current() is none
   if is_over and has_new_photo and not pager.wait() { pager.stop_waiting() }
   outcome: Text = if is_over {
-    screen.verdict(game.score(:player), game.score(:computer), none)
+    screen.verdict(game.score(:player), game.score(:computer), names)
   } else {
     "You land early."
   }
 
   farewell = "\n{outcome}\nTo fly these skies again, add --seed {seed}"
-  pager.show_ending([""] + screen.album(game.album, none) + [farewell])
+  pager.show_ending([""] + screen.album(game.album, names) + [farewell])
   0
 }

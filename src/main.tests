@@ -426,3 +426,146 @@ test "a bad option is refused" with scenarios {
   arguments = each("--rival baron", "--seed -1", "--seed x")
   with_game(() => { expect run_command(arguments).exit_code == 2 })
 }
+
+test "bad names, or any --rival with them, get just an error that names --pilots" with scenarios {
+  arguments = each(
+    "--pilots Ann,ann",
+    "--pilots Ann,Bob --rival rookie",
+    "--rival=ace --pilots=Ann,Bob",
+    "--rival baron --pilots Ann,Bob",
+    "--pilots Ann,Bob --rival",
+    "--pilots",
+    "--pilots=",
+    "--pilots Ann",
+    "--pilots Ann,Bob,Cy",
+    "--pilots Ann Bob",
+    "--pilots Ann, Bob",
+    "--pilots Ann,Bob Cy",
+  )
+  with_game(() => {
+    run = run_command(arguments)
+    expect run.exit_code == 2 and run.stdout == ""
+    expect run.stderr.contains("--pilots") and run.stderr.lines().size == 1
+  })
+}
+
+test "--help tells of --pilots" with scenarios {
+  with_game(() => {
+    expect lines_starting(play("--help", ""), "  --pilots")
+      == ["  --pilots A,B  two people share the keyboard, as in --pilots Ann,Bob"]
+  })
+}
+
+// Ann has the sun in the first pass of each sky, and Bob in the second.
+fn in_picking_order(by_ann: [Text], by_bob: [Text]) -> List<Text> {
+  var lines = List<Text>()
+  for turn, hers in by_ann {
+    lines += if turn / 4 % 2 == 0 { [hers, by_bob[turn]] } else { [by_bob[turn], hers] }
+  }
+
+  lines
+}
+
+const rookies_replies = "dl cl cl w hl w w w dr r w d s hr hr w dr o dl cl cr hr w w"
+
+fn against_wingovers(by_bob: Str) -> List<Text> {
+  in_picking_order(List.filled(24, "w"), by_bob.words().map(key => "{key}"))
+}
+
+test "two pilots fly a whole duel, to a win or a draw" with scenarios {
+  (by_bob, verdict) =
+    each(("{rookies_replies}", "Bob wins, 23 to 5!"), ("w ".repeat(24), "It's a draw, 24 all."))
+  with_game(() => {
+    output = play("--seed 1 --pilots Ann,Bob", against_wingovers(by_bob).join("\n"))
+    expect output.ends_with("\n\n{verdict}\nTo fly these skies again, add --seed 1\n")
+    expect lines_starting(output, "A new sky") == List.filled(3, "A new sky. Ann has the sun.")
+    expect lines_starting(output, "The same sky")
+      == List.filled(3, "The same sky again, with places traded. Bob has the sun.")
+  })
+}
+
+fn maneuvers_of(name: Str, output: Str) -> List<Text> {
+  lines_starting(output, "{name}: ").map(line => "{line[name.size + 2..].cut(',').0}")
+}
+
+// The words of the reports, the album and the verdict, however they're padded and wrapped.
+fn results(output: Str) -> Text {
+  blocks = output.split_text("\n\n").filter(
+    block => ["photograph.", "CLICK!", "== The album", "To fly these"].any(
+      mark => block.contains(mark)
+    )
+  )
+  blocks[1..].join(" ").words().list().join(" ")
+}
+
+test "two pilots get the photographs and points that I and the computer would" with scenarios {
+  seed = each(1..=12)
+  var rng = random.new(seed)
+  keys = List.filled_by(300, _ => Maneuver.all[rng.below(Maneuver.all.size)].key)
+  with_game(() => {
+    solo = play("--seed {seed}", keys.join("\n"))
+    picks = in_picking_order(maneuvers_of("You", solo), maneuvers_of("Rival", solo))
+    expect picks.size == 48
+
+    var expected = results(solo)
+    for (phrase, named) in [
+      ("You photograph the rival", "Ann photographs Bob"),
+      ("The rival photographs you", "Bob photographs Ann"),
+      ("The rival was in your", "Bob was in Ann's"),
+      ("You were in the rival's", "Ann was in Bob's"),
+      ("You win", "Ann wins"),
+      ("The rival wins", "Bob wins"),
+      ("You", "Ann"),
+      ("Rival", "Bob"),
+      (". To fly", "! To fly"),
+      ("all! To fly", "all. To fly"),
+    ] {
+      expected = expected.replace(phrase, named)
+    }
+
+    expect results(play("--seed {seed} --pilots Ann,Bob", picks.join("\n"))) == expected
+
+    longest = play("--seed {seed} --pilots Alexandria,Maximilian", picks.join("\n"))
+    expect longest.lines().all(line => line.char_count() <= 80)
+    expect results(longest) == expected.replace("Ann", "Alexandria").replace("Bob", "Maximilian")
+  })
+}
+
+test "nothing depends on the first pick until the second, even if that never comes" with scenarios {
+  // Ann picks first in the first pass, and Bob in the second.
+  earlier = "w\n".repeat(each(0, 8))
+  ending = each("", "quit\nw\n")
+  with_game(() => {
+    seen = ["w", "hl", "cr", "dive left"].map(
+      pick => play(
+        "--seed 3 --pilots Ann,Bob",
+        "{earlier}{pick}\nlook w\nlook\nhelp\no\nzz\n{ending}",
+      )
+    )
+    expect seen.all(output => output == seen[0])
+    expect maneuvers_of("Ann", seen[0]).size == earlier.count("\n") / 2
+    expect seen[0].contains("You land early.")
+  })
+}
+
+test "a look, help or a mistake asks the same pilot again, and keeps the other's pick"
+    with scenarios {
+  with_game(() => {
+    output = play("--seed 3 --pilots Ann,Bob", "look s\nzz\nhl\nlook w\nhelp\no\nlook\ncr\n")
+    asked = output.lines().filter(line => line.contains("your maneuver?")).map(line => line[..3])
+    expect asked.join(" ") == "Ann Ann Ann Bob Bob Bob Bob Bob Ann"
+    expect (maneuvers_of("Ann", output), maneuvers_of("Bob", output))
+      == (["hard left"], ["climb right"])
+  })
+}
+
+test "a maneuver is refused by the picker's own speed" with scenarios {
+  with_game(() => {
+    // After the first turn, Ann is at speed 1 and Bob at speed 3.
+    output = play("--seed 3 --pilots Ann,Bob", "w\nf\no\nhl\nhl\no\n")
+    expect lines_starting(output, "You can't") == [
+      "You can't fly \"half loop\" now: you're too slow.",
+      "You can't fly \"hard left\" now: you're too fast.",
+    ]
+  })
+}

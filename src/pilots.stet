@@ -7,12 +7,19 @@ pub type Name = Text
 // The first-named pilot has the player's seat, and the second has the computer's.
 pub data Names { first: Name, second: Name } where not first.equals_no_case_ascii(second)
 
-// Reads a pair such as "Ann,Bob".
-pub fn Names.parse(text: Str) -> Names? {
-  (before, after) = text.cut(',')
-  first = try Name.of(before)
-  second = try Name.of(try after)
-  if first.equals_no_case_ascii(second) { none } else { Names { first, second } }
+pub Names is Shown {
+  fn text(self) -> Text { "{@first},{@second}" }
+}
+
+pub Names is FromText {
+  misfit = "takes two different names of 1 to 10 letters, such as Ann,Bob"
+
+  fn read(text: Str) -> Names? {
+    (before, after) = text.cut(',')
+    first = try Name.of(before)
+    second = try Name.of(try after)
+    if first.equals_no_case_ascii(second) { none } else { Names { first, second } }
+  }
 }
 
 pub fn Names.at(self, seat: Seat) -> Text {

@@ -1,6 +1,6 @@
 test "two names of 1 to 10 letters are kept as typed" {
   (first, second) = each(("Ann", "Bob"), ("a", "Z"), ("aLEXANDRIA", "Alexandriz"), ("Al", "Ali"))
-  expect Names.parse("{first},{second}") == Names { first, second }
+  expect Names.read("{first},{second}") == Names { first, second }
 }
 
 test "anything else isn't a pair of names" {
@@ -27,11 +27,11 @@ test "anything else isn't a pair of names" {
     "`,Bob",
     "\{,Bob",
   )
-  expect Names.parse(text) is none
+  expect Names.read(text) is none
 }
 
 test "a label is padded to the longer name and one space" {
   expect Seat.all.map(seat => label(seat, none)) == ["You   ", "Rival "]
-  expect Seat.all.map(seat => label(seat, Names.parse("Jo,Maria"))) == ["Jo    ", "Maria "]
-  expect Seat.all.map(seat => label(seat, Names.parse("Ann,B"))) == ["Ann ", "B   "]
+  expect Seat.all.map(seat => label(seat, Names.read("Jo,Maria"))) == ["Jo    ", "Maria "]
+  expect Seat.all.map(seat => label(seat, Names.read("Ann,B"))) == ["Ann ", "B   "]
 }

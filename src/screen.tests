@@ -219,13 +219,13 @@ test "a CLICK line of over 80 columns breaks at the last space that fits" {
     ("Alexandria,Maximilian", "3\npoints."),
   )
   who = names.replace(",", " photographs ")
-  expect report(duel.foresee(chase, :throttle, :wingover), Names.parse(names))
+  expect report(duel.foresee(chase, :throttle, :wingover), Names.read(names))
     .contains("\nCLICK! {who} against the rain at I3: a close-up, {ending}\n░")
 }
 
 test "the album and the verdict name the pilots" {
   photo = duel.foresee(chase, :throttle, :wingover).photo else panic("the rival can't dodge")
-  expect album([photo], Names.parse("Jo,Maximilian"))[1] == """
+  expect album([photo], Names.read("Jo,Maximilian"))[1] == """
     Jo         +3  midday   Cartwheeling on one wingtip, high in the ring, with
                             every raindrop lit.
     """
