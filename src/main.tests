@@ -1,6 +1,7 @@
 // These tests run the real main on a simulated machine.
 import server/scenarios { HostProcess, becomes_true, run_command, start_command }
 import ./pages { Page, wait_line }
+import ./pilot_transcripts
 import ./referee
 import ./transcripts
 
@@ -568,4 +569,9 @@ test "a maneuver is refused by the picker's own speed" with scenarios {
       "You can't fly \"hard left\" now: you're too fast.",
     ]
   })
+}
+
+test "a game of two pilots is printed exactly" with scenarios {
+  game = each(pilot_transcripts.games())
+  with_game(() => { expect play(game.arguments, game.input) == game.output })
 }
