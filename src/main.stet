@@ -1,12 +1,13 @@
 // Framed in the Rainbow: reads the player's lines, and prints the duel.
 import cli
-import io
 import random
+import unix { Terminal }
 import ./briefing
 import ./command
 import ./computer { Skill }
 import ./duel { Duel, Seat, Turn }
 import ./flight { Maneuver }
+import ./keyboard { Keyboard }
 import ./pager { Pager }
 import ./pilots { Names }
 import ./screen
@@ -54,14 +55,14 @@ fn ask(game: Duel, at: Int, seat: Seat, names: Names?, edit pager: Pager) -> Man
   claim if succeeds and result is some(maneuver) { last command.parse returned :fly(maneuver) }
   claim if succeeds and result is none {
     last command.parse returned :quit
-      or last io.Reader.read_line returned none
-      or (last io.Reader.read_line returned some(typed) and command.is_quit(typed))
+      or last Keyboard.read_line returned none
+      or (last Keyboard.read_line returned some(typed) and command.is_quit(typed))
   }
 
   // What's parsed is the line that was just typed, for the pilot's own plane, and never one that
   // was typed at a wait.
   claim before command.parse(typed, plane) {
-    last io.Reader.read_line returned some(typed)
+    last Keyboard.read_line returned some(typed)
       and last Pager.ask(_, prompt) returned some(typed)
       and prompt == question(seat, names)
       and plane == own.plane
@@ -181,11 +182,10 @@ fn read_options() -> Options {
   }
 }
 
-fn main() -> u8 {
-  options = read_options() catch e { return cli.report(e) }
+fn play_duel(options: Options, take keys: Keyboard) {
   names = options.pilots
   seed = options.seed else u64(Random.below(1_000_000))
-  var rng = random.new(seed), pager = Pager()
+  var rng = random.new(seed), pager = Pager(keys)
   var game = Duel(edit rng), has_new_photo = false
   var is_playing =
     pager.show([briefing.welcome]) and (names is none or pager.show(["\n{briefing.sharing}"]))
@@ -215,5 +215,15 @@ fn main() -> u8 {
 
   farewell = "\n{outcome}\nTo fly these skies again, add --seed {seed}"
   pager.show_ending([""] + screen.album(game.album, names) + [farewell])
+}
+
+fn main() -> u8 {
+  options = read_options() catch e { return cli.report(e) }
+  if options.pilots is not none and Terminal.is_terminal(:input) {
+    keyboard.hide_while(keys => play_duel(options, keys))
+  } else {
+    play_duel(options, Keyboard())
+  }
+
   0
 }

@@ -2,18 +2,18 @@
 // line would otherwise scroll off unread.
 //
 // Text comes in blocks, which a wait never splits. A block may begin with a blank line.
-import io
 import unix { Terminal }
 import ./command
+import ./keyboard { Keyboard }
 
 // A board just fits, with its prompt and the line that's typed.
 const least_height = 24
 
 // `unread` counts the rows from the first line of text since the player last typed.
-pub type Pager { input: io.Reader, may_wait: Bool, unread: Size = 0 }
+pub type Pager { keyboard: Keyboard, may_wait: Bool, unread: Size = 0 }
 
-pub fn Pager.new() -> Pager {
-  Pager { input: io.stdin(), may_wait: Terminal.is_terminal(:input) }
+pub fn Pager.new(take keyboard: Keyboard) -> Pager {
+  Pager { keyboard, may_wait: Terminal.is_terminal(:input) }
 }
 
 // Returns false, without printing the rest, if the player leaves at a wait.
@@ -40,7 +40,7 @@ pub fn Pager.show_ending(edit self, blocks: [Text]) {
 // Returns none at the end of the input.
 pub fn Pager.ask(edit self, prompt: Str) -> List<u8>? {
   @print(prompt)
-  line = @input.read_line()
+  line = @keyboard.read_line()
   @unread = 0
   if line is none { @stop_waiting() }
   line
@@ -67,7 +67,13 @@ fn Pager.make_room(edit self, block: Str, footer: Footer) -> Bool {
 }
 
 fn Pager.print(edit self, block: Str) {
-  Console.print(block)
+  // While typing is hidden, the terminal doesn't go back to the left margin by itself.
+  if @keyboard.is_hidden {
+    Console.print(block.replace("\n", "\r\n") + "\r")
+  } else {
+    Console.print(block)
+  }
+
   @unread = @unread_after(block)
 }
 

@@ -9,14 +9,17 @@ pub data Page { text: Text, rows: Int }
 // Blank lines at the top may scroll off, and the cursor needs a row at the bottom.
 fn rows_needed(text: Str) -> Int { text.trim_start().count("\n") + 1 }
 
-fn is_album_entry(text: Str) -> Bool { text.starts_with("You   +") or text.starts_with("Rival +") }
+fn is_album_entry(text: Str) -> Bool {
+  labels = ["You   +", "Rival +", "Ann +", "Bob +", "Alexandria +", "Maximilian +"]
+  labels.any(label => text.starts_with(label))
+}
 
 // The start of a page, up to the first place where a wait is allowed: before a blank line or an
 // entry of the album. Unless it ends the game, it has to be followed by a prompt of some kind.
 fn shortest_page(text: Str) -> Text {
   var page = ""
   for index, line in text.lines() {
-    is_prompt = line.starts_with("Your maneuver?") or "{line}\n" == wait_line
+    is_prompt = line.contains("our maneuver? (or: ") or "{line}\n" == wait_line
     if index > 0 and (line == "" or is_album_entry(line) or is_prompt) { return page + wait_line }
     page.add("{line}\n")
   }

@@ -1,0 +1,104 @@
+// Reads lines, and can keep them off the screen.
+//
+// Typing is hidden by the terminal's raw mode, because in :no_echo, Ctrl-C does nothing until
+// Enter. So the editing keys and the signal keys, which a terminal usually handles, are handled
+// here.
+import io
+import sockets
+import tasks
+import unix { SignalKind, Terminal }
+
+pub type Keyboard { input: io.Reader, pub readonly is_hidden: Bool }
+
+pub fn Keyboard.new() -> Keyboard { Keyboard { input: io.stdin(), is_hidden: false } }
+
+// Runs `play` with a keyboard that shows nothing. The input has to be a terminal.
+pub fn hide_while<E>(play: fn(take Keyboard) fails E) {
+  // The terminal's mode is restored when the program ends, but not if a signal kills it outright.
+  sockets.receive_signals([:int, :quit, :term, :hup, :cont], signals => {
+    hide()
+    tasks.cancel_when(
+      () => play(Keyboard { input: io.stdin(), is_hidden: true }),
+      () => {
+        while signals.next() is some(signal) {
+          if signal is :cont {
+            hide() catch _ { stop(:hup) }
+          } else {
+            stop(signal)
+          }
+        }
+      },
+    )
+  })
+}
+
+fn hide() {
+  if Terminal.set_input_mode(:raw) is :failed(reason) { fail reason }
+}
+
+fn stop(signal: SignalKind) -> never {
+  sockets.Signals.exit_with_signal(signal)
+  tasks.quit(signal.exit_code())
+}
+
+fn suspend() {
+  // `kill %1` continues the game in the background, where setting the mode would stop it again.
+  sockets.receive_signals([:term, :hup], signals => {
+    _ = Terminal.set_input_mode(:stopped)
+    if signals.next(wait: 0s) is some(signal) { stop(signal) }
+  })
+
+  hide()
+}
+
+type Key = enter | backspace | erase_word | erase_line | end | signal(SignalKind) | suspend | other
+
+table key_for(byte: u8) -> Key {
+  '\r' or '\n' => :enter
+  0x7f or 0x08 => :backspace
+  0x17         => :erase_word     // Ctrl-W
+  0x15         => :erase_line     // Ctrl-U
+  0x04         => :end            // Ctrl-D
+  0x03         => :signal(:int)   // Ctrl-C
+  0x1c         => :signal(:quit)  // Ctrl-backslash
+  0x1a         => :suspend        // Ctrl-Z
+  else         => :other
+}
+
+// Returns none at the end of the input.
+pub fn Keyboard.read_line(edit self) -> List<u8>? {
+  if not @is_hidden { return @input.read_line() }
+
+  var line = List<u8>(), previous = Key.enter
+  while @input.fill(1) > 0 {
+    byte = @input.buffered()[0]
+    @input.skip(1)
+    key = key_for(byte)
+    match key {
+      :enter => return line
+      :backspace => line.truncate(last_char_start(line))
+      :erase_word => line.truncate(last_word_start(line))
+      :erase_line => line.clear()
+      :end => if line.is_empty() or previous is :end { return none }
+      :signal(signal) => stop(signal)
+      :suspend => {
+        line.clear()
+        suspend()
+      }
+      :other => line.push(byte)
+    }
+
+    previous = key
+  }
+
+  none
+}
+
+// In UTF-8, a byte from 0x80 to 0xbf continues a character.
+fn last_char_start(line: [u8]) -> Size {
+  line.find_last_where(byte => byte is not 0x80..=0xbf) else 0
+}
+
+fn last_word_start(line: [u8]) -> Size {
+  if line.trim_end().find_last(' ') is some(space) { space + 1 } else { 0 }
+}

@@ -1,0 +1,133 @@
+#!/usr/bin/env python3
+"""Plays at a real pseudo-terminal, since the simulated one never shows typing."""
+import fcntl
+import os
+import select
+import signal
+import subprocess
+import termios
+import time
+
+PROGRAM = os.environ["PROGRAM"]
+TWO_PILOTS = [PROGRAM, "--seed", "3", "--pilots", "Ann,Bob"]
+WAIT = b"(Press Enter.)\r\n"
+PROMPT = b"help, quit)\r\n"
+PATIENCE = 30
+
+
+class Terminal:
+    def __init__(self, command, **options):
+        self.keys, self.tty = os.openpty()
+        self.first_mode = termios.tcgetattr(self.tty)
+        self.screen = b""
+        streams = {"stdin": self.tty, "stdout": self.tty, "stderr": self.tty, **options}
+        self.process = subprocess.Popen(
+            command, start_new_session=True, preexec_fn=self.attach, **streams
+        )
+
+    def attach(self):
+        fcntl.ioctl(self.tty, termios.TIOCSCTTY, 0)
+        for kind in signal.SIGINT, signal.SIGHUP, signal.SIGTSTP:
+            signal.signal(kind, signal.SIG_DFL)
+
+    def type(self, keys, until):
+        """Returns what reaches the screen, which has to come to end with `until`."""
+        os.write(self.keys, keys)
+        shown = b""
+        while not shown.endswith(until):
+            assert select.select([self.keys], [], [], PATIENCE)[0], (keys, shown)
+            shown += os.read(self.keys, 65536)
+        self.screen += shown
+        return shown
+
+    def reach_bob(self, at_wait=b"", pick=b"w"):
+        self.type(b"", WAIT)
+        self.type(at_wait + b"\r", PROMPT)
+        self.type(pick + b"\r", PROMPT)
+        return self
+
+    def is_showing_typing(self):
+        return bool(termios.tcgetattr(self.tty)[3] & termios.ECHO)
+
+    def expect_restored(self, exit_code):
+        assert self.process.wait(PATIENCE) == exit_code, self.process.returncode
+        assert termios.tcgetattr(self.tty) == self.first_mode
+        assert self.type(b"ls", b"ls") == b"ls"
+
+
+def eventually(is_done):
+    deadline = time.monotonic() + PATIENCE
+    while not is_done():
+        assert time.monotonic() < deadline
+        time.sleep(0.01)
+
+
+def test_typing_is_hidden():
+    screens = set()
+    for at_wait, pick in (b"hl", b"w"), (b"cr", b"dive left"), (b"", b"hr\x7fl"):
+        game = Terminal(TWO_PILOTS).reach_bob(at_wait, pick)
+        game.type(b"quit\r", b"--seed 3\r\n")
+        game.expect_restored(0)
+        screens.add(game.screen)
+    piped = subprocess.run(TWO_PILOTS, input=b"w\n", capture_output=True).stdout
+    assert [screen.replace(WAIT, b"") for screen in screens] == [
+        piped.replace(b"\n", b"\r\n") + b"ls"
+    ]
+
+
+def test_typing_is_shown_however_it_ends():
+    game = Terminal(TWO_PILOTS).reach_bob()
+    assert b"wingover" not in game.type(b"\x04", b"--seed 3\r\n")
+    game.expect_restored(0)
+
+    game = Terminal(TWO_PILOTS).reach_bob()
+    os.write(game.keys, b"har\x03")
+    game.expect_restored(-signal.SIGINT)
+
+    for kind in signal.SIGINT, signal.SIGTERM, signal.SIGHUP:
+        game = Terminal(TWO_PILOTS).reach_bob()
+        game.process.send_signal(kind)
+        game.expect_restored(-kind)
+
+    game = Terminal(TWO_PILOTS, stdout=subprocess.PIPE)
+    eventually(lambda: not game.is_showing_typing())
+    game.process.stdout.close()
+    os.write(game.keys, b"\r")
+    assert game.process.wait(PATIENCE) != 0
+    assert termios.tcgetattr(game.tty) == game.first_mode
+
+
+def test_typing_is_hidden_again_after_a_stop():
+    game = Terminal(TWO_PILOTS).reach_bob()
+    game.process.send_signal(signal.SIGSTOP)
+    os.waitpid(game.process.pid, os.WUNTRACED)
+    termios.tcsetattr(game.tty, termios.TCSANOW, game.first_mode)  # As a shell does.
+    game.process.send_signal(signal.SIGCONT)
+    eventually(lambda: not game.is_showing_typing())
+    assert game.type(b"cr\r", WAIT).startswith(b"\r\nAnn: wingover")
+    game.type(b"quit\r", b"--seed 3\r\n")
+    game.expect_restored(0)
+
+
+def test_ctrl_z_gives_the_terminal_back_until_fg():
+    script = 'set -m; "$@"; echo stopped; read line; fg > /dev/null'
+    game = Terminal(["sh", "-c", script, "sh", *TWO_PILOTS]).reach_bob()
+    game.type(b"hl\x1a", b"stopped\r\n")
+    assert game.type(b"ls\r", b"\r\n") == b"ls\r\n"
+    eventually(lambda: not game.is_showing_typing())
+    assert b"\nBob: climb right" in game.type(b"cr\r", WAIT)
+    game.type(b"quit\r", b"--seed 3\r\n")
+    game.expect_restored(0)
+
+
+def test_typing_is_shown_against_the_computer():
+    game = Terminal([PROGRAM, "--seed", "3"])
+    game.type(b"", WAIT)
+    assert game.type(b"hl\r", PROMPT).startswith(b"hl\r\n")
+    assert game.type(b"quit\r", b"--seed 3\r\n").startswith(b"quit\r\n")
+    game.expect_restored(0)
+
+
+for name, test in list(globals().items()):
+    if name.startswith("test_"):
+        test()
