@@ -15,6 +15,7 @@ pub fn Keyboard.new() -> Keyboard { Keyboard { input: io.stdin(), is_hidden: fal
 // Runs `play` with a keyboard that shows nothing. The input has to be a terminal.
 pub fn hide_while<E>(play: fn(take Keyboard) fails E) {
   // The terminal's mode is restored when the program ends, but not if a signal kills it outright.
+  // And a shell shows typing while the game is stopped, so that's undone when it continues.
   sockets.receive_signals([:int, :quit, :term, :hup, :cont], signals => {
     hide()
     tasks.cancel_when(
@@ -22,7 +23,7 @@ pub fn hide_while<E>(play: fn(take Keyboard) fails E) {
       () => {
         while signals.next() is some(signal) {
           if signal is :cont {
-            hide() catch _ { stop(:hup) }
+            hide() catch _ { stop(:hup) }  // The terminal has gone.
           } else {
             stop(signal)
           }
@@ -67,6 +68,14 @@ table key_for(byte: u8) -> Key {
 
 // Returns none at the end of the input.
 pub fn Keyboard.read_line(edit self) -> List<u8>? {
+  claim never uses Console
+  claim @is_hidden == old @is_hidden
+
+  // Unless typing is hidden, this reads one line of the input, and returns it as it is.
+  claim if not old @is_hidden { Terminal.set_input_mode never called }
+  claim if not old @is_hidden { io.Reader.read_line.calls.size <= 1 }
+  claim if succeeds and not old @is_hidden { last io.Reader.read_line returned result }
+
   if not @is_hidden { return @input.read_line() }
 
   var line = List<u8>(), previous = Key.enter

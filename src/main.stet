@@ -40,6 +40,13 @@ claim before play_shared_turn(names: flying) {
   any cli.read<Options>(_, _, _, _, _) returned options { options.pilots == flying }
 }
 
+// Against the computer, the terminal's mode is never touched, so typing is shown.
+claim never uses Terminal.set_input_mode except [keyboard.hide_while, Keyboard.read_line]
+
+claim before keyboard.hide_while(_) {
+  any cli.read<Options>(_, _, _, _, _) returned options { options.pilots is not none }
+}
+
 fn question(seat: Seat, names: Names?) -> Text {
   whose: Text = if names is some(both) { "{both.at(seat)}, your" } else { "Your" }
   "{whose} maneuver? (or: look KEY, help, quit)"
