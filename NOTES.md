@@ -48,10 +48,8 @@ SPEC.md is a brief, so these were decided here.
 - Leaving by Ctrl-D prints the album with no waits, so its top can scroll off. After `quit` it waits.
 
 With `--pilots`:
-- Any other value than two names, or any `--rival` with it, exits with 2 and only an error that names
-  `--pilots`. Names are printed as typed.
-- A seed gives the skies and starts that it gives against the computer, with the first-named pilot
-  in my seat.
+- Names have to differ in more than case, and are printed as typed. Bad names, or any `--rival`,
+  exit with 2 and only an error that names `--pilots`. If it's repeated, the last one counts.
 - Each pilot's board, `look KEY` and refusals are from that pilot's own seat, and still say "you" and
   "the rival". Only the two lines under the chart have names, the picker's first.
 - A look, `help` or a mistake asks the same pilot again, and leaves the other's pick as it was.
@@ -60,6 +58,8 @@ With `--pilots`:
   padded to the longer name and one space. A CLICK line of over 80 columns breaks at the last space
   that fits.
 - The wait before a pass or after a photograph comes once, and the second pilot's board follows the
-  first's pick at once. From a pipe or a file, the lines are read in the order of picking.
-- At a terminal, nothing that's typed is shown, even at a wait. Backspace still works, and Ctrl-C
-  still stops the game.
+  first's pick at once.
+- At a terminal, nothing that's typed is shown, even at a wait in the album, and Enter doesn't move
+  the cursor. Ctrl-W, Ctrl-Z and Ctrl-\ work as usual, and typing is shown until `fg`.
+- While typing is hidden, Ctrl-D in the middle of a line does nothing. A second one ends the input,
+  and the unfinished line isn't flown. Printed lines end in CR LF, even in a pipe such as `| tee`.

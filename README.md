@@ -17,9 +17,10 @@ together. If your rival ends up inside your ring with rain behind, you get the p
 It needs a UTF-8 terminal of at least 80 columns by 24 rows.
 
     stet build
-    tmp/main                # against the rookie, who looks one turn ahead
-    tmp/main --rival ace    # against the ace, who looks two
-    tmp/main --seed 3       # the same skies each time. Open with w for the photograph above
+    tmp/main                   # against the rookie, who looks one turn ahead
+    tmp/main --rival ace       # against the ace, who looks two
+    tmp/main --seed 3          # the same skies each time. Open with w for the photograph above
+    tmp/main --pilots Ann,Bob  # two people at one keyboard, with no computer
 
 The seed repeats the computer's luck too, so the same seed, rival and maneuvers replay the same
 duel.
@@ -32,6 +33,16 @@ there.
 A duel is six passes of four turns. You fly each sky twice: first with the sun at your back, and
 then in the rival's place. A photograph is worth 1 to 3 points, more from nearer, and the higher
 total wins.
+
+### Two pilots
+`--pilots` takes two different names of 1 to 10 letters from A to Z, and can't be used with
+`--rival`. Each turn, the pilot who started the pass with the sun picks first, then the other picks,
+and both maneuvers are flown together. Each gets the board from their own seat, so `Y` is whoever is
+being asked. A seed gives the same skies as against the computer, with the first name in your seat.
+
+Nothing that's typed is shown, so you can both watch the screen. Backspace still works, Ctrl-U
+starts the line again, and Ctrl-C stops the game. You can both see what a `look` prints, so it may
+be a bluff. From a pipe or a file, the lines are read in the order of picking.
 
 ## What's proved
 Photographs
@@ -61,6 +72,16 @@ Fair play
   request for help neither flies a turn nor ends the duel, and one that's typed at a wait is never
   flown. A name has to match a maneuver exactly, but ignoring case and spaces, and recognizing
   `look`, `help` and `quit`, are only tested.
+  So is putting the keys together into a line, when typing is hidden.
+
+Two pilots
+- The pilot who starts a pass with the sun is asked first in each of its turns, and the other only
+  after that pick.
+- Both are shown the duel as it stood before either picked, each from their own seat. That nothing
+  else on the screen depends on the first pick is only tested.
+- Each plane flies its own pilot's pick, by the same rules as against the computer, which is never
+  consulted. If either pilot leaves, neither pick is flown.
+- Without `--pilots`, the game never changes the terminal's mode, so it doesn't hide your typing.
 
 The screen
 - Each cell of the chart has the sun, rain, a plane or a mark of your ring exactly when the legend
@@ -86,6 +107,11 @@ The screen
 - At a terminal, the game waits before each pass, after a photograph, and just where a line would
   otherwise scroll off unread. Whole duels are checked at many heights (src/pages.tests), and their
   text is the same as through a pipe.
+- Two pilots get the reports, the album and the verdict that the same seed and maneuvers give you
+  and the computer, with their names, in lines of at most 80 columns.
+- On a real pseudo-terminal (test/terminal.py), their typing isn't shown, and the terminal shows
+  typing again after `quit`, Ctrl-D, Ctrl-C, Ctrl-Z, a closed pipe, SIGINT, SIGTERM or SIGHUP. After
+  `kill -9` it can't, and needs `stty sane`.
 
 The proofs are about calls that return, and don't rule out a crash. Arithmetic and indexes that the
 compiler couldn't prove safe are checked at run time. So is the range of the computer's odds.
