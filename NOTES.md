@@ -21,7 +21,7 @@ SPEC.md is a brief, so these were decided here.
 8. At a terminal of 80 by 24 or more, I get to read every line before it scrolls away, unless I
    skip the waits by `quit` or the end of the input.
 9. The same seed, rival and maneuvers give the same duel, at a terminal of any height or through a
-   pipe.
+   pipe, and however many hints I ask for.
 10. The board tells me of all the rain that can count this turn.
 11. With `--pilots`, until both have picked, nothing on the screen depends on which maneuver the
     first pilot picked.
@@ -29,6 +29,9 @@ SPEC.md is a brief, so these were decided here.
     and the computer.
 13. Without `--pilots`, my typing is shown. With it, the terminal shows typing again however the
     game ends.
+14. A hint is always a maneuver that I can fly.
+15. A hint flies nothing, and never uses up my turn.
+16. A hint gives away nothing of a pick that's waiting for mine, the computer's or a pilot's.
 
 ## Other rules
 - A line of sight has missed a shower if it only touches its corner, or reaches it exactly at the
@@ -46,13 +49,15 @@ SPEC.md is a brief, so these were decided here.
 - At a wait, `quit` or the end of the input leaves the duel. Once the duel is over or I've left it,
   either one prints all the rest with no more waits. Anything else only goes on, and is never flown.
 - Leaving by Ctrl-D prints the album with no waits, so its top can scroll off. After `quit` it waits.
+- A duel has one series of draws for its hints, which only a hint moves on. So an extra hint may
+  change the later ones, even the other pilot's, but a look, `help`, a mistake or a wait never does.
 
 With `--pilots`:
 - Names have to differ in more than case, and are printed as typed. Bad names, or any `--rival`,
   exit with 2 and only an error that names `--pilots`. If it's repeated, the last one counts.
 - Each pilot's board, `look KEY` and refusals are from that pilot's own seat, and still say "you" and
   "the rival". Only the two lines under the chart have names, the picker's first.
-- A look, `help` or a mistake asks the same pilot again, and leaves the other's pick as it was.
+- A look, a hint, `help` or a mistake asks the same pilot again, and keeps the other's pick.
 - If either pilot leaves, a pick that was waiting for the other's is neither flown nor revealed.
 - A report gives the first-named pilot's maneuver first. Under the chart and in the album, names are
   padded to the longer name and one space. A CLICK line of over 80 columns breaks at the last space
