@@ -32,6 +32,7 @@ pub fn help() -> Text {
     Type a maneuver's key or name to fly it. These don't use up your turn:
       look hl   shows what a maneuver would do against each of the rival's
       look      shows the chart again
+      hint      names a maneuver that the ace might fly in your place
       help      shows this page, and quit ends the duel
 
     {maneuvers}

@@ -1,7 +1,7 @@
 // What the player can type.
 import ./flight { Maneuver, Plane }
 
-pub type Command = fly(Maneuver) | look(Maneuver) | redraw | help | quit
+pub type Command = fly(Maneuver) | look(Maneuver) | redraw | hint | help | quit
 pub type Mistake = unknown | refused(Maneuver, flight.Refusal)
 
 // Takes a maneuver's key or its whole name, in either case and with any spacing.
@@ -19,6 +19,7 @@ pub fn parse(line: [u8], plane: Plane) -> Command {
   text = line.utf8() else fail Mistake.unknown
   words = text.lower_ascii().words().list().join(" ")
   if words == "?" or words == "help" { return :help }
+  if words == "hint" { return :hint }
   if words == "look" { return :redraw }
   if words.strip_prefix("look ") is some(name) { return :look(open_maneuver(name, plane)) }
   :fly(open_maneuver(words, plane))

@@ -18,6 +18,14 @@ test "there are commands that don't fly" {
   expect parse(each("?", "help"), slow) == :help
 }
 
+test "hint is read in either case and with any spaces, but only by itself" {
+  expect parse(each("hint", "HINT", " \t Hint  "), slow) == :hint
+  expect parse(
+    each("hint hr", "hint hint", "hints", "hin", "h int", "look hint"),
+    slow,
+  ) fails :unknown
+}
+
 test "only q or quit leaves" {
   expect parse(each("q", " QUIT "), slow) == :quit
   expect parse(each("qw", "qui", "quite", "q q"), slow) fails :unknown

@@ -2,6 +2,7 @@
 import cli
 import random
 import unix { Terminal }
+import ./adviser { Adviser }
 import ./briefing
 import ./command
 import ./computer { Skill }
@@ -24,12 +25,13 @@ Options is cli.Cli { rival as "--rival", pilots as "--pilots A,B" }
 // There's no other way to fly a turn or to consult the computer, so these functions' claims cover
 // them all.
 claim never uses Duel.fly except [play_turn, play_shared_turn]
-claim never uses computer.choose except [play_turn]
+claim never uses computer.choose except [play_turn, Adviser.hint]
+claim never uses Adviser.hint except [ask]
 
 // All of the duel's text goes through the pager, which has to count every row.
 claim never uses Console except [Pager.show, Pager.show_ending, Pager.ask, cli.read, cli.report]
 
-// The rival is the one that the player asked for, and two pilots never meet the computer.
+// The rival is the one that the player asked for, and two pilots never fly against the computer.
 claim before play_turn(skill: flown) {
   any cli.read<Options>(_, _, _, _, _) returned options {
     options.pilots is none and flown == options.rival
@@ -54,11 +56,18 @@ fn question(seat: Seat, names: Names?) -> Text {
 
 // Asks until this seat's pilot names a maneuver that can be flown. Returns none if the pilot
 // leaves.
-fn ask(game: Duel, at: Int, seat: Seat, names: Names?, edit pager: Pager) -> Maneuver? {
+fn ask(
+  game: Duel,
+  at: Int,
+  seat: Seat,
+  names: Names?,
+  edit adviser: Adviser,
+  edit pager: Pager,
+) -> Maneuver? {
   spec own = if seat is :player { game.passes[at].player } else { game.passes[at].computer }
   claim if succeeds and result is some(maneuver) { own.plane.can_fly(maneuver) }
 
-  // A mistake, a look or a request for help neither flies a maneuver nor ends the duel.
+  // A mistake, a look, a hint or a request for help neither flies a maneuver nor ends the duel.
   claim if succeeds and result is some(maneuver) { last command.parse returned :fly(maneuver) }
   claim if succeeds and result is none {
     last command.parse returned :quit
@@ -84,6 +93,15 @@ fn ask(game: Duel, at: Int, seat: Seat, names: Names?, edit pager: Pager) -> Man
     shown == game.seen_from(at, seat) and last command.parse returned :look(maneuver)
   }
 
+  // A hint is for the pilot's own plane, and what's shown is the one that was just drawn.
+  claim before Adviser.hint(_, seen) {
+    seen == game.seen_from(at, seat) and last command.parse returned :hint
+  }
+
+  claim before screen.hint(maneuver) {
+    last Adviser.hint returned maneuver and own.plane.can_fly(maneuver)
+  }
+
   now = game.seen_from(at, seat)
   var reply: List<Text> = ["\n{screen.board(game, at, seat, names)}"]
   while pager.show(reply) {
@@ -97,6 +115,7 @@ fn ask(game: Duel, at: Int, seat: Seat, names: Names?, edit pager: Pager) -> Man
       :fly(maneuver) => return maneuver
       :look(maneuver) => ["\n{screen.preview(now, maneuver)}"]
       :redraw => ["\n{screen.board(game, at, seat, names)}"]
+      :hint => [screen.hint(adviser.hint(now))]
       :help => briefing.help().split_text("\n\n").map(paragraph => "\n{paragraph}")
       :quit => return none
     }
@@ -111,18 +130,26 @@ fn play_turn(
   at: Int,
   skill: Skill,
   edit rng: random.Rng,
+  edit adviser: Adviser,
   edit pager: Pager,
 ) -> Turn? {
   proved require game.current() == at
 
-  // The computer commits before the player is asked, and never gets to think again.
-  claim before ask(_, _, _, _, _) { computer.choose returned _ }
-  claim computer.choose.calls.size <= 1
-  claim before Duel.fly(by_computer: flown) { computer.choose returned flown }
+  // The computer commits before the player is asked, and never gets to think again. Its pick is
+  // the first choice, and any others are hints, which are made while the player is being asked.
+  claim before ask(_, _, _, _, _, _) {
+    computer.choose returned _ and computer.choose.calls.size == 1
+  }
+
+  claim before computer.choose(_, _, _) { ask never returned _ }
+  claim before Duel.fly(by_computer: flown) { computer.choose.calls[0].result == flown }
 
   // Both pick for the pass as it stands, and nothing is printed here that could give the pick away.
-  claim before computer.choose(seen, level, _) { seen == (old game).passes[at] and level == skill }
-  claim before ask(shown, position, seat, names, _) {
+  claim before computer.choose(seen, level, _) {
+    computer.choose called or (seen == (old game).passes[at] and level == skill)
+  }
+
+  claim before ask(shown, position, seat, names, _, _) {
     shown == old game and position == at and seat == :player and names is none
   }
 
@@ -134,12 +161,18 @@ fn play_turn(
   claim if succeeds and result is some(turn) { Duel.fly returned turn } else { game == old game }
 
   secret = computer.choose(game.passes[at], skill, edit rng)
-  maneuver = try ask(game, at, :player, none, edit pager)
+  maneuver = try ask(game, at, :player, none, edit adviser, edit pager)
   game.fly(at, maneuver, secret)
 }
 
 // A turn of two people. Returns none if either leaves.
-fn play_shared_turn(edit game: Duel, at: Int, names: Names, edit pager: Pager) -> Turn? {
+fn play_shared_turn(
+  edit game: Duel,
+  at: Int,
+  names: Names,
+  edit adviser: Adviser,
+  edit pager: Pager,
+) -> Turn? {
   proved require game.current() == at
 
   // The pilot with the sun picks first, and the other is only asked once that pick is made.
@@ -153,7 +186,7 @@ fn play_shared_turn(edit game: Duel, at: Int, names: Names, edit pager: Pager) -
   }
 
   // Both pick for the pass as it stands, and nothing is printed here that could give a pick away.
-  claim before ask(shown, position, _, called, _) {
+  claim before ask(shown, position, _, called, _, _) {
     shown == old game and position == at and called == names
   }
 
@@ -169,8 +202,8 @@ fn play_shared_turn(edit game: Duel, at: Int, names: Names, edit pager: Pager) -
   claim if succeeds and result is some(turn) { Duel.fly returned turn } else { game == old game }
 
   leader = duel.sunny_seat(at)
-  secret = try ask(game, at, leader, names, edit pager)
-  reply = try ask(game, at, leader.other(), names, edit pager)
+  secret = try ask(game, at, leader, names, edit adviser, edit pager)
+  reply = try ask(game, at, leader.other(), names, edit adviser, edit pager)
   if leader is :player { game.fly(at, secret, reply) } else { game.fly(at, reply, secret) }
 }
 
@@ -192,7 +225,7 @@ fn read_options() -> Options {
 fn play_duel(options: Options, take keys: Keyboard) {
   names = options.pilots
   seed = options.seed else u64(Random.below(1_000_000))
-  var rng = random.new(seed), pager = Pager(keys)
+  var rng = random.new(seed), adviser = Adviser(seed), pager = Pager(keys)
   var game = Duel(edit rng), has_new_photo = false
   var is_playing =
     pager.show([briefing.welcome]) and (names is none or pager.show(["\n{briefing.sharing}"]))
@@ -201,9 +234,9 @@ fn play_duel(options: Options, take keys: Keyboard) {
     if is_new_pass and not pager.show(["\n{briefing.new_pass(at, names)}"]) { break }
     if (is_new_pass or has_new_photo) and not pager.wait() { break }
     played = if names is some(both) {
-      play_shared_turn(edit game, at, both, edit pager)
+      play_shared_turn(edit game, at, both, edit adviser, edit pager)
     } else {
-      play_turn(edit game, at, options.rival, edit rng, edit pager)
+      play_turn(edit game, at, options.rival, edit rng, edit adviser, edit pager)
     }
 
     turn = played else break

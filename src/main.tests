@@ -92,7 +92,9 @@ test "nothing that the player can see depends on the rival's pick" with scenario
     var picks_differ = false
     for seed in 1..=6 {
       commands = ["rookie", "ace"].map(rival => "--seed {seed} --rival {rival}")
-      seen = commands.map(arguments => play(arguments, "look w\nlook\nhelp\nloop\n"))
+      seen = commands.map(
+        arguments => play(arguments, "look w\nlook\nhelp\nloop\n" + "hint\n".repeat(5))
+      )
       expect seen[0] == seen[1]
 
       picks = commands.map(arguments => lines_starting(play(arguments, "w\n"), "Rival: "))
@@ -407,7 +409,7 @@ test "every line can be read, whatever is typed and however the height changes" 
   var rng = random.new(seed)
   heights = List.filled_by(7, _ => [0, 10, 24, 24, 25, 27, 28, 31, 60][rng.below(9)])
   choices: List<Text> =
-    Maneuver.all.map(maneuver => "{maneuver.key}") + ["help", "look", "look w", "loop", ""]
+    Maneuver.all.map(maneuver => "{maneuver.key}") + ["help", "hint", "look", "look w", "loop", ""]
 
   // Half of the duels are left early.
   count = if seed % 2 == 0 { 300 } else { rng.below(45) }
@@ -540,7 +542,7 @@ test "nothing depends on the first pick until the second, even if that never com
     seen = ["w", "hl", "cr", "dive left"].map(
       pick => play(
         "--seed 3 --pilots Ann,Bob",
-        "{earlier}{pick}\nlook w\nlook\nhelp\no\nzz\n{ending}",
+        "{earlier}{pick}\nlook w\nlook\nhelp\nhint\nhint\no\nzz\n{ending}",
       )
     )
     expect seen.all(output => output == seen[0])
@@ -588,7 +590,7 @@ test "two pilots can read every line, whatever is typed and at changing heights"
   var rng = random.new(seed)
   heights = List.filled_by(7, _ => [0, 24, 24, 25, 27, 28, 31, 60][rng.below(8)])
   choices: List<Text> =
-    Maneuver.all.map(maneuver => "{maneuver.key}") + ["help", "look", "look w", "loop", ""]
+    Maneuver.all.map(maneuver => "{maneuver.key}") + ["help", "hint", "look", "look w", "loop", ""]
   count = if seed % 2 == 0 { 600 } else { rng.below(90) }
   lines = List.filled_by(count, _ => choices[rng.below(choices.size)]) + ["quit"]
   with_game(
@@ -657,5 +659,74 @@ test "Ctrl-C stops two pilots' game at once, and prints nothing" with scenarios 
     game.type_text(keys)
     expect game.wait_for_exit(1s) == 130
     expect game.terminal_output() == seen
+  })
+}
+
+const hint_start = "The ace might fly "
+
+fn hints_in(output: Str) -> List<Text> { lines_starting(output, hint_start) }
+
+test "each hint is a fresh draw, and a second run prints the same" with scenarios {
+  with_game(() => {
+    input = "hint\n".repeat(60) + "quit\n"
+    output = play("--seed 8", input)
+    counts = ["\"full throttle\" (f).", "\"left\" (l).", "\"climb left\" (cl)."].map(
+      named => hints_in(output).count(line => line == hint_start + named)
+    )
+    expect counts.all(count => count >= 3) and counts.sum() == 60 and hints_in(output).size == 60
+    expect play("--seed 8", input) == output
+  })
+}
+
+test "hint at a wait only goes on" with scenarios {
+  with_game(() => {
+    shown = answer(start_at_terminal("--seed 228", 24), "hint")
+    expect shown.starts_with("\n== Pass 1 of 6, turn 1 of 4") and hints_in(shown).is_empty()
+    expect shown == answer(start_at_terminal("--seed 228", 24), "")
+  })
+}
+
+test "a look, help, a mistake or a wait doesn't change the hints" with scenarios {
+  with_game(() => {
+    expected = hints_in(play("--seed 8", "hint\n".repeat(8)))
+    expect hints_in(play("--seed 8", "look w\nhelp\nhint w\nhint\n".repeat(8))) == expected
+
+    game = start_at_terminal("--seed 8", 24)
+    _ = answer(game, "hint")
+    expect List.filled_by(8, _ => answer(game, "hint")).flat_map(hints_in) == expected
+  })
+}
+
+// Leaves out each hint, and the prompt that follows it.
+fn without_hints(output: Str) -> Text {
+  var kept = "", follows_hint = false
+  for line in output.lines() {
+    is_hint = line.starts_with(hint_start)
+    if not is_hint and not follows_hint { kept.add("{line}\n") }
+    follows_hint = is_hint
+  }
+
+  kept
+}
+
+test "hints change nothing else in a whole duel, and each is on the asker's menu" with scenarios {
+  rivals = each("--rival rookie", "--rival ace", "--pilots Ann,Bob")
+  seed = each(1..=2)
+  var rng = random.new(seed)
+  keys = List.filled_by(300, _ => "{Maneuver.all[rng.below(Maneuver.all.size)].key}\n")
+  with_game(() => {
+    output = play("--seed {seed} {rivals}", keys.map(key => "hint\n{key}").join(""))
+    expect without_hints(output) == play("--seed {seed} {rivals}", keys.join(""))
+    expect not output.contains("You land early.")
+
+    for board in output.split_text("\n== Pass ").list()[1..] {
+      expect hints_in(board).size >= 1
+      for hint in hints_in(board) {
+        [_, title, key] = hint.split('"').list() else panic("a hint has a name in quotes")
+        expect board.contains(
+          " " + key.trim_prefix(" (").trim_suffix(").").pad_end(4) + title.pad_end(14)
+        )
+      }
+    }
   })
 }

@@ -135,6 +135,10 @@ fn outcome(turn: Turn) -> Text {
   if turn.player.shot is :no_rain or turn.computer.shot is :no_rain { "no rain" } else { "-" }
 }
 
+pub fn hint(maneuver: Maneuver) -> Text {
+  "The ace might fly \"{maneuver.title}\" ({maneuver.key})."
+}
+
 // Reveals both maneuvers, and says what the cameras saw.
 pub fn report(turn: Turn, names: Names?) -> Text {
   var lines: List<Text> = [
