@@ -1,5 +1,6 @@
 // These tests run the real main on a simulated machine.
 import server/scenarios { HostProcess, becomes_true, run_command, start_command }
+import ./hint_transcripts
 import ./pages { Page, wait_line }
 import ./pilot_transcripts
 import ./referee
@@ -660,6 +661,11 @@ test "Ctrl-C stops two pilots' game at once, and prints nothing" with scenarios 
     expect game.wait_for_exit(1s) == 130
     expect game.terminal_output() == seen
   })
+}
+
+test "a game with hints, and the help that tells of them, is printed exactly" with scenarios {
+  game = each(hint_transcripts.games())
+  with_game(() => { expect play(game.arguments, game.input) == game.output })
 }
 
 const hint_start = "The ace might fly "
