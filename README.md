@@ -30,6 +30,15 @@ would fare against each of the rival's maneuvers, `help` has the full rules, and
 A plane hides the weather in its cell, so its line under the chart says `in rain` if it's raining
 there.
 
+If you don't know what to fly, type `hint`. It doesn't use up your turn.
+
+    The ace might fly "hard left" (hl).
+
+The maneuver is picked as the ace would pick it in your place, whichever rival you're flying
+against. The ace mixes its maneuvers, and each hint is a fresh draw at its odds, so asking again may
+name another. Ask as often as you like, since hints never change the duel. The same seed, options
+and typed lines get the same hints.
+
 A duel is six passes of four turns. You fly each sky twice: first with the sun at your back, and
 then in the rival's place. A photograph is worth 1 to 3 points, more from nearer, and the higher
 total wins.
@@ -42,7 +51,8 @@ being asked. A seed gives the same skies as against the computer, with the first
 
 Nothing that's typed is shown, so you can both watch the screen. Backspace still works, Ctrl-U
 starts the line again, and Ctrl-C stops the game. You can both see what a `look` prints, so it may
-be a bluff. From a pipe or a file, the lines are read in the order of picking.
+be a bluff. Either of you may ask for a `hint` for your own plane, and you both see that too. From a
+pipe or a file, the lines are read in the order of picking.
 
 ## What's proved
 Photographs
@@ -66,21 +76,25 @@ Fair play
 - A maneuver is refused only if the plane's speed forbids it or it would leave the box, and neither
   pilot ever flies one that's refused. Each always has a maneuver to fly. The speeds that each
   maneuver needs, and where it ends, are only tested.
-- The computer picks once a turn, before you're asked, at the level that you asked for, and flies
-  what it picked.
-- You fly the maneuver that your last line was read as. A line that's read as a mistake, a look or a
-  request for help neither flies a turn nor ends the duel, and one that's typed at a wait is never
-  flown. A name has to match a maneuver exactly, but ignoring case and spaces, and recognizing
-  `look`, `help` and `quit`, are only tested.
+- The computer picks its own maneuver once a turn, before you're asked, at the level that you asked
+  for, and flies what it picked.
+- You fly the maneuver that your last line was read as. A line that's read as a mistake, a look, a
+  hint or a request for help neither flies a turn nor ends the duel, and one that's typed at a wait
+  is never flown. A name has to match a maneuver exactly, but ignoring case and spaces, and
+  recognizing `look`, `hint`, `help` and `quit`, are only tested.
   So is putting the keys together into a line, when typing is hidden.
+
+Hints
+- A hint is a maneuver that the pilot who asked can fly. It's one pick by the ace, from that pilot's
+  seat, for the pass as it stands. The line that names it is only tested.
 
 Two pilots
 - The pilot who starts a pass with the sun is asked first in each of its turns, and the other only
   after that pick.
 - Both are shown the duel as it stood before either picked, each from their own seat. That nothing
   else on the screen depends on the first pick is only tested.
-- Each plane flies its own pilot's pick, by the same rules as against the computer, which is never
-  consulted. If either pilot leaves, neither pick is flown.
+- Each plane flies its own pilot's pick, by the same rules as against the computer, which is only
+  consulted for hints. If either pilot leaves, neither pick is flown.
 - Without `--pilots`, the game never changes the terminal's mode, so it doesn't hide your typing.
 
 The screen
@@ -99,7 +113,9 @@ The screen
   game's code.
 - The menu, the outcomes that `look` lists, the instruments, the captions and the numbers in the
   help agree with the rules. So do the names and arrows of the compass.
-- Nothing on the screen gives away the computer's pick before you've made yours.
+- Nothing on the screen gives away the computer's pick before you've made yours, not even a hint.
+- Each hint is a fresh draw, and a seed repeats them. A duel with hints prints just what it would
+  without them, apart from their lines and prompts.
 - The computer's odds are close to the best possible for the values that it gives each pair of
   maneuvers. It takes the best photograph of a rival that can't dodge, but may pass up a sure one
   for a gamble that's worth as much. It dodges, and varies its dodges.
