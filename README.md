@@ -55,6 +55,10 @@ be a bluff. Either of you may ask for a `hint` for your own plane, and you both 
 pipe or a file, the lines are read in the order of picking.
 
 ## What's proved
+The proofs are about the rules. Three jobs around them are only tested: reading what you type as a
+maneuver or a command, choosing a good maneuver for the computer or a hint, and printing the text,
+apart from what's under "The screen" below.
+
 Photographs
 - A photograph counts exactly when the rival is inside the ring and the line of sight meets rain
   beyond the rival, however far off, before it meets the ground or the clouds. Crossing any part of
@@ -72,21 +76,19 @@ Fair play
 - Both pilots are judged alike, from where both planes end up. If they trade seats and maneuvers,
   they trade results.
 - You start the first pass in each sky with the rival in your ring. The second starts as the first
-  did, with the seats traded. That the briefing says so is only tested.
-- A maneuver is refused only if the plane's speed forbids it or it would leave the box, and neither
-  pilot ever flies one that's refused. Each always has a maneuver to fly. The speeds that each
-  maneuver needs, and where it ends, are only tested.
+  did, with the seats traded.
+- A maneuver is refused only if the plane's speed forbids it, or it would leave the dotted box or
+  altitudes 1 to 5. Neither pilot ever flies one that's refused, and each always has one to fly. The
+  speeds that each maneuver needs, and where it ends, are only tested.
 - The computer picks its own maneuver once a turn, before you're asked, at the level that you asked
   for, and flies what it picked.
-- You fly the maneuver that your last line was read as. A line that's read as a mistake, a look, a
-  hint or a request for help neither flies a turn nor ends the duel, and one that's typed at a wait
-  is never flown. A name has to match a maneuver exactly, but ignoring case and spaces, and
-  recognizing `look`, `hint`, `help` and `quit`, are only tested.
-  So is putting the keys together into a line, when typing is hidden.
+- You fly the maneuver that your last line was read as. Nothing that you type at "(Press Enter.)" is
+  ever flown.
+- A line that's read as a mistake, `look`, `hint` or `help` neither flies a turn nor ends the duel.
 
 Hints
-- A hint is a maneuver that the pilot who asked can fly. It's one pick by the ace, from that pilot's
-  seat, for the pass as it stands. The line that names it is only tested.
+- A hint is always a maneuver that you can fly. It's picked by the ace, put in your place for this
+  turn.
 
 Two pilots
 - The pilot who starts a pass with the sun is asked first in each of its turns, and the other only
@@ -95,12 +97,13 @@ Two pilots
   else on the screen depends on the first pick is only tested.
 - Each plane flies its own pilot's pick, by the same rules as against the computer, which is only
   consulted for hints. If either pilot leaves, neither pick is flown.
-- Without `--pilots`, the game never changes the terminal's mode, so it doesn't hide your typing.
+- The game only hides your typing with `--pilots`. That it's hidden then, and shown again
+  afterwards, is only tested.
 
 The screen
-- Each cell of the chart has the sun, rain, a plane or a mark of your ring exactly when the legend
-  says so, except that a plane hides its cell. The ring is only drawn over the box, at the rival's
-  altitude.
+- A cell of the chart shows the sun, rain, a plane or your ring exactly when it's there, except that
+  a plane hides the rest of its cell. The ring is only drawn over the dotted box that you fly in, at
+  the rival's altitude.
 - The board and `look` draw the sky that this turn's photographs will be judged under. Putting the
   cells into rows, and the rows on the screen, is only tested.
 - The board's title names the true sun and wind. Each pilot's line has its own total, and then ends
