@@ -1,7 +1,7 @@
 // Five short games with a hint or the help, written out in full, as a pipe gets them.
 import ./pilot_transcripts { Transcript }
 
-const introduction = """
+pub const introduction = """
   FRAMED IN THE RAINBOW
 
   From the air a rainbow is a full circle, opposite the sun, and yours goes

@@ -1,6 +1,7 @@
 // These tests run the real main on a simulated machine.
 import server/scenarios { HostProcess, becomes_true, run_command, start_command }
 import ./hint_transcripts
+import ./last_turn_transcripts
 import ./pages { Page, wait_line }
 import ./pilot_transcripts
 import ./referee
@@ -735,4 +736,9 @@ test "hints change nothing else in a whole duel, and each is on the asker's menu
       }
     }
   })
+}
+
+test "a game with a plainly best maneuver on a pass's last turn is printed exactly" with scenarios {
+  game = each(last_turn_transcripts.games())
+  with_game(() => { expect play(game.arguments, game.input) == game.output })
 }

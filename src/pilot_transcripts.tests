@@ -1,6 +1,6 @@
 // Three games of two pilots, written out in full, as a pipe gets them.
 
-const introduction = """
+pub const introduction = """
   FRAMED IN THE RAINBOW
 
   From the air a rainbow is a full circle, opposite the sun, and yours goes
