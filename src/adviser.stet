@@ -1,5 +1,6 @@
 // Gives hints, by putting the ace in the pilot's place.
 import random
+import ./blunders
 import ./computer
 import ./flight { Maneuver }
 import ./pass { Pass }
@@ -14,6 +15,7 @@ pub fn Adviser.new(seed: u64) -> Adviser { Adviser { rng: random.stream(seed, 1)
 pub fn Adviser.hint(edit self, now: Pass) -> Maneuver uses nothing {
   require not now.is_over()
   claim now.player.plane.can_fly(result)
+  claim if now.turn == pass.last_turn { not blunders.is_plainly_worse(now.swapped(), result) }
 
   // It's the ace's one pick, with the seats traded.
   claim computer.choose.calls.size == 1 and computer.choose returned result

@@ -1,5 +1,6 @@
 // The computer's pilot. It's given the pass as both pilots see it, and nothing else.
 import random
+import ./blunders
 import ./pass { Pass }
 import ./flight { Maneuver }
 import ./mixing { Payoffs }
@@ -50,6 +51,13 @@ pub fn choose(now: Pass, skill: Skill, edit rng: random.Rng) -> Maneuver uses no
   require not now.is_over()
   claim now.computer.plane.can_fly(result)
   claim result.slowest <= now.computer.plane.speed <= result.fastest
+
+  // No other maneuver is plainly better by its own reckoning, or on a pass's last turn by points.
+  claim any row, own in now.computer.plane.options() {
+    own == result and not weigh_pairs(now, skill.foresight).is_beaten(row)
+  }
+
+  claim if now.turn == pass.last_turn { not blunders.is_plainly_worse(now, result) }
 
   mix = mixing.solve(weigh_pairs(now, skill.foresight), close_rehearsals)
   now.computer.plane.options()[mix.draw(edit rng)]

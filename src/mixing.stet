@@ -9,11 +9,15 @@ import random
 pub data Payoffs { rows: List<List<Int>>, column_count: Size }
   where rows.size >= 1 and column_count >= 1 and rows.all(row => row.size == column_count)
 
-// Some other row does better than this one, whichever column is picked.
+// One row does as well as the other whichever column is picked, and better for some.
+pub spec fn beats(one: [Int], other: [Int]) -> Bool {
+  one.size == other.size
+    and (every column in 0..one.size { one[column] >= other[column] })
+    and any column in 0..one.size { one[column] > other[column] }
+}
+
 pub fn Payoffs.is_beaten(self, row: Int) -> Bool {
-  claim result == any other in @rows {
-    every column in 0..@column_count { other[column] > @rows[row][column] }
-  }
+  claim result == any other in @rows { beats(other, @rows[row]) }
 
   @rows.any(other => every column in 0..@column_count { other[column] > @rows[row][column] })
 }

@@ -56,6 +56,24 @@ test "a row that loses to another against every reply has no chance" (cells: [[P
   }
 }
 
+// With so few payoffs, rows often tie against some replies, or against all.
+type Coarse = Int where -1 <= it <= 1
+
+test "a row has no chance if another is never worse and sometimes better" (
+  cells: [[Coarse; 3]; 6],
+) {
+  weights = solve(game(cells.map(row => row.map(cell => 100 * cell))), 500).weights
+  for row, own in cells {
+    for at, other in cells {
+      if other == own {
+        expect weights[row] == weights[at]
+      } else if [0, 1, 2].all(column => other[column] >= own[column]) {
+        expect weights[row] == 0
+      }
+    }
+  }
+}
+
 test "draws follow the weights" {
   var rng = random.new(1), counts = [0; 3]
   for _ in 0..4000 { counts[Mix { weights: [1, 0, 3] }.draw(edit rng)] += 1 }
