@@ -32,6 +32,9 @@ SPEC.md is a brief, so these were decided here.
 14. A hint is always a maneuver that I can fly.
 15. A hint flies nothing, and never uses up my turn.
 16. A hint gives away nothing of a pick that's waiting for mine, the computer's or a pilot's.
+17. Neither the computer nor a hint picks a maneuver when another does as well against every reply,
+    and better against some. On a pass's last turn that goes by points gained less points given,
+    and earlier by the computer's own reckoning of what follows.
 
 ## Other rules
 - A line of sight has missed a shower if it only touches its corner, or reaches it exactly at the
@@ -39,6 +42,8 @@ SPEC.md is a brief, so these were decided here.
 - Planes never collide. If they end a turn in the same place, neither gets a photograph.
 - A diagonal step counts as one cell of flight, but a photograph's distance is the true one.
 - Showers drift across the sunlight, and what leaves one side of the chart enters at the other.
+- The computer and its hints are equally likely to pick maneuvers that do the same against every
+  reply.
 - Equal totals are a draw. Quitting, or the end of the input, shows the album and names no winner.
 - When its input is a terminal, the game waits for Enter before each pass, after a photograph, and
   wherever else a line would scroll off unread. From a pipe or a file it never waits.

@@ -23,18 +23,33 @@ const rough_rehearsals = 20
 fn weigh_pairs(now: Pass, foresight: Size) -> Payoffs {
   require not now.is_over()
   claim result.rows.size == now.computer.plane.options().size
+  claim if now.turn == pass.last_turn { holds_outcomes(result, now) }
 
-  replies = now.player.plane.options()
   Payoffs {
-    rows: now.computer.plane.options().map(own => {
-      replies.map(reply => worth(now.after(reply, own), foresight))
-    }),
-    column_count: replies.size,
+    rows: now.computer.plane.options().map(own => weigh_replies(now, own, foresight)),
+    column_count: now.player.plane.options().size,
   }
+}
+
+fn weigh_replies(now: Pass, own: Maneuver, foresight: Size) -> List<Int> {
+  require not now.is_over()
+  proved require now.computer.plane.can_fly(own)
+  claim result.size == now.player.plane.options().size
+  claim if now.turn == pass.last_turn {
+    every column, reply in now.player.plane.options() {
+      result[column] == blunders.outcome(now, own, reply) * one_point
+    }
+  }
+
+  now.player.plane.options().map(reply => worth(now.after(reply, own), foresight))
 }
 
 // How good the pass looks for the computer.
 fn worth(now: Pass, foresight: Size) -> Int {
+  claim if now.is_over() {
+    result == (now.computer.score - now.player.score) * one_point
+  }
+
   lead = (now.computer.score - now.player.score) * one_point
   if now.is_over() { return lead }
   if foresight == 0 { return lead + sun_advantage(now) }
@@ -59,6 +74,35 @@ pub fn choose(now: Pass, skill: Skill, edit rng: random.Rng) -> Maneuver uses no
 
   claim if now.turn == pass.last_turn { not blunders.is_plainly_worse(now, result) }
 
-  mix = mixing.solve(weigh_pairs(now, skill.foresight), close_rehearsals)
-  now.computer.plane.options()[mix.draw(edit rng)]
+  payoffs = weigh_pairs(now, skill.foresight)
+  row = mixing.solve(payoffs, close_rehearsals).draw(edit rng)
+  prove if now.turn == pass.last_turn {
+    not blunders.is_plainly_worse(now, now.computer.plane.options()[row])
+  } by {
+    unbeaten_is_sound(now, payoffs, row)
+  }
+
+  now.computer.plane.options()[row]
+}
+
+// Each payoff is what its pair of maneuvers comes to by the rules.
+spec fn holds_outcomes(payoffs: Payoffs, now: Pass) -> Bool {
+  payoffs.rows.size == now.computer.plane.options().size
+    and payoffs.column_count == now.player.plane.options().size
+    and every row, own in now.computer.plane.options() {
+      every column, reply in now.player.plane.options() {
+        payoffs.rows[row][column] == blunders.outcome(now, own, reply) * one_point
+      }
+    }
+}
+
+proof fn unbeaten_is_sound(now: Pass, payoffs: Payoffs, row: Int) {
+  require holds_outcomes(payoffs, now) and 0 <= row < payoffs.rows.size
+  require every other in payoffs.rows { not mixing.beats(other, payoffs.rows[row]) }
+  claim not blunders.is_plainly_worse(now, now.computer.plane.options()[row])
+
+  options = now.computer.plane.options()
+  prove every at, other in options { not blunders.outdoes(now, other, options[row]) } by {
+    prove not mixing.beats(payoffs.rows[at], payoffs.rows[row])
+  }
 }

@@ -100,126 +100,118 @@ const last_turn = """
 
   == Pass 1 of 6, turn 1 of 4: morning sun in the east, rain drifting north ==
      A B C D E F G H I J K L M N O P Q   key maneuver      to  alt spd snap risk
-   1                     ░░░░░░          s   straight      J7   3   2     7    -
-   2     ░░░░░░          ░░░░░░          f   full throttle I6   3   3     7    -
-   3   ░░░░░░░░░░                        l   left          J9   3   2     5    -
-   4   ░░░░*░*░·░· · · · · · · ·         r   right         L7   3   2     9    -
-   5   ░░░░*░*░*░· · · · · · · ·         hl  hard left     J11  3   2     2    -
-   6     ░░*░*░* * * · · · · · ·         hr  hard right    N7   3   2    10    -
-   7       o * * * * * · · · · ·         c   climb         K8   4   1    11    -
-   8     ░░*░*░* R↑*░*░* · · · ·         cl  climb left    K9   4   1     9    -
-   9   ░░░░*░*░*░*░*░*░* * Y↖· ·     ☼   cr  climb right   L8   4   1    12    -
-  10   ░░░░*░*░*░*░*░*░* · · · ·         d   dive          I6   2   3     4    -
-  11   ░░░░*░*░*░* * * · · · · ·         dl  dive left     I9   2   3     1    -
-  12     ░░*░*░* * * · · ·░·░·░·         dr  dive right    L6   2   3    11    -
-  13     ░░*░*░* · · · · ·░·░·░·         w   wingover      M10  3   1    10    -
-  14   ░░░░*░*░·░· · · · ·░·░·░·
+   1                     ░░░░░░          s   straight      J12  3   2     2    -
+   2     ░░░░░░          ░░░░░░          f   full throttle I13  3   3     -    -
+   3   ░░░░░░░░░░                        l   left          L12  3   2     4    -
+   4   ░░░░*░·░·░· · · · · · · ·         r   right         J10  3   2     5    -
+   5   ░░░░*░*░·░· · · · · · · ·         hl  hard left     N12  3   2     9    -
+   6     ░░*░*░* · · · · · · · ·         hr  hard right    J8   3   2     8    -
+   7       * * * * * · · · · · ·         c   climb         K11  4   1     6    -
+   8     ░░*░*░* * * * · · · · ·         cl  climb left    L11  4   1     9    -
+   9   ░░░░*░*░*░R↑* * * · ·░·░·░    ☼   cr  climb right   K10  4   1     9    -
+  10   ░░░░*░*░*░* * * * * Y↙·░·░        d   dive          I13  2   3     -    -
+  11   ░░░░*░*░*░* * * * · ·░·░·░        dl  dive left     L13  2   3     2    -
+  12     ░░*░*░* * *░*░·░· · · ·         dr  dive right    I10  2   3     1    -
+  13     ░░*░*░* * *░·░·░· · · ·         w   wingover      M9   3   1    11    -
+  14   ░░░░*░*░*░· ·░·░·░· · · ·
   15   ░░░░░░░░░░                        The rival has 13 maneuvers to pick from.
   16   ░░░░░░░░░░
   17     ░░░░░░          ░░░░░░
   Y you   R rival   ☼ sun   ░ rain   o your ring   * your ring, with rain behind
-  You   L9   heading NW  speed 2   altitude 3 ███··   score 0
-  Rival G8   heading N   speed 2   altitude 3 ███··   score 0   in rain
+  You   L10  heading SW  speed 2   altitude 3 ███··   score 0   in rain
+  Rival G9   heading N   speed 2   altitude 3 ███··   score 0
   Your maneuver? (or: look KEY, help, quit)
 
-  You: climb right, to L8 at altitude 4.
-  Rival: hard left, to E8 at altitude 3.
-  CLICK! You photograph the rival against the rain at D8: a long shot, 1 point.
-  ░░░░░░░.-=======-.░░░░░░░
-  ░░░░.='           '=.░░░░
-  ░░░/                 \\░░░
-  ░░(        -o-        )░░   "On a knife edge to the left, under the arch of the
-  ░░░\\                 /░░░   rainbow."
-  ░░░░'=.           .='░░░░
-  ░░░░░░░'-=======-'░░░░░░░
+  You: straight, to J12 at altitude 3.
+  Rival: dive right, to J6 at altitude 2.
+  No photograph. Neither of you was in the other's ring.
 
   == Pass 1 of 6, turn 2 of 4: morning sun in the east, rain drifting north ==
      A B C D E F G H I J K L M N O P Q   key maneuver      to  alt spd snap risk
-   1     ░░░░░░          ░░░░░░          s   straight      L7   4   1     5    -
-   2   ░░░░░░░░░░                        f   full throttle L6   4   2     5    -
-   3   ░░░░░░░░░░                        l   left          K7   4   1     5    -
-   4   ░░░░*░*░*░* · · · · · · ·         r   right         M7   4   1     5    -
-   5     ░░*░*░* * * · · · · · ·         hl  hard left     K8   4   1     6    -
-   6       o * * * * * · · · · ·         hr  hard right    M8   4   1     6    -
-   7     ░░*░*░* *░*░*░* · · · ·         d   dive          L6   3   2     5    -
-   8   ░░░░*░R←*░*░*░*░* * Y↑· ·         dl  dive left     J6   3   2     4    -
-   9   ░░░░*░*░*░*░*░*░* · · · ·     ☼   dr  dive right    N6   3   2     5    -
-  10   ░░░░*░*░*░* * * · · · · ·         w   wingover      L9   4   1     6    -
-  11     ░░*░*░* * * · · ·░·░·░·
-  12     ░░*░*░* * · · · ·░·░·░·         The rival has 6 maneuvers to pick from.
-  13   ░░░░*░*░*░· · · · ·░·░·░·
-  14   ░░░░*░*░·░· · · · · · · ·
+   1     ░░░░░░          ░░░░░░          s   straight      H14  3   2     -    -
+   2   ░░░░░░░░░░                        l   left          J14  3   2     -    -
+   3   ░░░░░░░░░░                        r   right         H12  3   2     -    -
+   4   ░░░░·░·░·░· · · · · · · ·         hl  hard left     L14  3   2     -    -
+   5     ░░·░·░· · · · · · · · ·         hr  hard right    H10  3   2     -    -
+   6       · · · · · · R↗· · · ·         c   climb         I13  4   1     -    -
+   7     ░░*░·░· · · · · · · · ·         cl  climb left    J13  4   1     -    -
+   8   ░░░░*░*░·░· · · · · ·░·░·░        cr  climb right   I12  4   1     -    -
+   9   ░░░░*░*░*░· · · · · ·░·░·░    ☼   dr  dive right    G12  2   3     -    -
+  10   ░░░░*░*░*░* · · · · ·░·░·░        w   wingover      K11  3   1     -    -
+  11     ░░*░*░* * *░·░·░· · · ·
+  12     ░░*░*░* * *░*░Y↙· · · ·         The rival has 6 maneuvers to pick from.
+  13   ░░░░*░*░*░* *░·░·░· · · ·
+  14   ░░░░*░*░*░* · · · · · · ·
   15   ░░░░░░░░░░
   16     ░░░░░░          ░░░░░░
   17                     ░░░░░░
   Y you   R rival   ☼ sun   ░ rain   o your ring   * your ring, with rain behind
-  You   L8   heading N   speed 1   altitude 4 ████·   score 1
-  Rival E8   heading W   speed 2   altitude 3 ███··   score 0   in rain
+  You   J12  heading SW  speed 2   altitude 3 ███··   score 0   in rain
+  Rival J6   heading NE  speed 3   altitude 2 ██···   score 0
   Your maneuver? (or: look KEY, help, quit)
 
-  You: dive left, to J6 at altitude 3.
-  Rival: hard right, to E6 at altitude 3.
-  No photograph. The rival was in your ring, but with no rain behind.
+  You: right, to H12 at altitude 3.
+  Rival: right, to M6 at altitude 2.
+  No photograph. Neither of you was in the other's ring.
 
   == Pass 1 of 6, turn 3 of 4: morning sun in the east, rain drifting north ==
      A B C D E F G H I J K L M N O P Q   key maneuver      to  alt spd snap risk
-   1   ░░░░░░░░░░                        s   straight      H4   3   2     3    -
-   2   ░░░░░░░░░░                        l   left          H6   3   2     4    -
-   3   ░░░░░░░░░░                        r   right         J4   3   2     5    -
-   4     ░░*░*░* * · · · · · · ·         hl  hard left     H8   3   2     1    -
-   5       o o * * * · · · · · ·         hr  hard right    L4   3   2     5    -
-   6     ░░*░R↑* *░*░*░Y↖· · · ·         c   climb         I5   4   1     4    -
-   7   ░░░░*░*░*░*░*░·░· · · · ·         cl  climb left    I6   4   1     5    -
-   8   ░░░░*░*░*░*░·░·░· · · · ·         cr  climb right   J5   4   1     4    -
-   9   ░░░░*░*░*░· · · · · · · ·     ☼   dl  dive left     G6   2   3     -    -
-  10     ░░*░·░· · · · · ·░·░·░·         w   wingover      K7   3   1     6    -
-  11     ░░·░·░· · · · · ·░·░·░·
-  12   ░░░░·░·░·░· · · · ·░·░·░·         The rival has 7 maneuvers to pick from.
-  13   ░░░░·░·░·░· · · · · · · ·
-  14   ░░░░·░·░·░· · · · · · · ·
+   1   ░░░░░░░░░░                        s   straight      F12  3   2     -    -
+   2   ░░░░░░░░░░                        f   full throttle E12  3   3     -    -
+   3   ░░░░░░░░░░                        l   left          F14  3   2     -    -
+   4     ░░·░·░· · · · · · · · ·         r   right         F10  3   2     -    -
+   5       · · · · · · · · · · ·         hl  hard left     H14  3   2     -    -
+   6     ░░·░·░· · · · · · · R→·         hr  hard right    H10  3   2     -    -
+   7   ░░░░·░·░·░· · · · · ·░·░·░        c   climb         G12  4   1     -    -
+   8   ░░░░·░·░·░· · · · · ·░·░·░        cl  climb left    G13  4   1     -    -
+   9   ░░░░*░·░·░· · · · · ·░·░·░    ☼   cr  climb right   G11  4   1     -    -
+  10     ░░*░*░· · ·░·░·░· · · ·         d   dive          E12  2   3     -    -
+  11     ░░*░*░* · ·░·░·░· · · ·         dr  dive right    E9   2   3     -    2
+  12   ░░░░*░*░*░* Y←·░·░· · · ·         w   wingover      I12  3   1     -    -
+  13   ░░░░*░*░*░· · · · · · · ·
+  14   ░░░░*░*░·░· · · · · · · ·         The rival has 2 maneuvers to pick from.
   15     ░░░░░░          ░░░░░░
   16                     ░░░░░░
   17     ░░░░░░          ░░░░░░
   Y you   R rival   ☼ sun   ░ rain   o your ring   * your ring, with rain behind
-  You   J6   heading NW  speed 2   altitude 3 ███··   score 1
-  Rival E6   heading N   speed 2   altitude 3 ███··   score 0   in rain
+  You   H12  heading W   speed 2   altitude 3 ███··   score 0   in rain
+  Rival M6   heading E   speed 3   altitude 2 ██···   score 0
   Your maneuver? (or: look KEY, help, quit)
 
-  You: dive left, to G6 at altitude 2.
-  Rival: climb left, to D5 at altitude 4.
+  You: right, to F10 at altitude 3.
+  Rival: wingover, to L6 at altitude 2.
   No photograph. Neither of you was in the other's ring.
 
   == Pass 1 of 6, turn 4 of 4: morning sun in the east, rain drifting north ==
      A B C D E F G H I J K L M N O P Q   key maneuver      to  alt spd snap risk
-   1   ░░░░░░░░░░                        s   straight      D6   2   3     -    -
-   2   ░░░░░░░░░░                        l   left          D9   2   3     -    -
-   3     ░░░░░░                          c   climb         E6   3   2     -    -
-   4       · · · · · · · · · · ·         cl  climb left    E8   3   2     -    -
-   5     ░░R↖·░· ·░·░·░· · · · ·         cr  climb right   E4   3   2     -    -
-   6   ░░░░·░·░·░Y←·░·░· · · · ·         o   half loop     I6   3   2     3    -
-   7   ░░░░·░·░·░·░·░·░· · · · ·         w   wingover      H6   2   1     -    -
-   8   ░░░░·░·░·░· · · · · · · ·
-   9     ░░·░·░· · · · · ·░·░·░·     ☼   The rival has 3 maneuvers to pick from.
-  10     ░░·░·░· · · · · ·░·░·░·
-  11   ░░░░·░·░·░· · · · ·░·░·░·
-  12   ░░░░·░·░·░· · · · · · · ·
+   1   ░░░░░░░░░░                        s   straight      D8   3   2     -    9
+   2   ░░░░░░░░░░                        l   left          D10  3   2     -    6
+   3     ░░░░░░                          r   right         F8   3   2     -    7
+   4       · · · · · · · · · · ·         hl  hard left     D12  3   2     -    2
+   5     ░░·░·░· · · · · · · · ·         hr  hard right    H8   3   2     -    3
+   6   ░░░░·░·░·░· · · · · R←·░·░        c   climb         E9   4   1     -    3
+   7   ░░░░·░·░·░· · · · · ·░·░·░        cl  climb left    E10  4   1     -    2
+   8   ░░░░·░·░·░· · · · · ·░·░·░        cr  climb right   F9   4   1     -    2
+   9     ░░*░·░· · ·░·░·░· · · ·     ☼   dr  dive right    F7   2   3     -    9
+  10     ░░*░*░Y↖· ·░·░·░· · · ·         w   wingover      G11  3   1     -    -
+  11   ░░░░*░·░·░· ·░·░·░· · · ·
+  12   ░░░░·░·░·░· · · · · · · ·         The rival has 10 maneuvers to pick from.
   13   ░░░░·░·░·░· · · · · · · ·
   14     ░░·░·░· · · · · ·░·░·░·
   15                     ░░░░░░
   16     ░░░░░░          ░░░░░░
   17   ░░░░░░░░░░
   Y you   R rival   ☼ sun   ░ rain   o your ring   * your ring, with rain behind
-  You   G6   heading W   speed 3   altitude 2 ██···   score 1   in rain
-  Rival D5   heading NW  speed 1   altitude 4 ████·   score 0   in rain
+  You   F10  heading NW  speed 2   altitude 3 ███··   score 0
+  Rival L6   heading W   speed 1   altitude 2 ██···   score 0   in rain
   Your maneuver? (or: look KEY, help, quit)
-  The ace might fly "half loop" (o).
+  The ace might fly "wingover" (w).
   Your maneuver? (or: look KEY, help, quit)
 
-  == The album ==
-  You   +1  morning  On a knife edge to the left, under the arch of the rainbow.
+  The album is empty.
 
   You land early.
-  To fly these skies again, add --seed 53
+  To fly these skies again, add --seed 10
 
   """
 
@@ -397,7 +389,7 @@ pub fn games() -> List<Transcript> {
       input: "  HINT \nhint\nhint hr\n",
       output: against_the_ace,
     },
-    Transcript { arguments: "--seed 53", input: "cr\ndl\ndl\nhint\nquit\n", output: last_turn },
+    Transcript { arguments: "--seed 10", input: "s\nr\nr\nhint\nquit\n", output: last_turn },
     Transcript {
       arguments: "--seed 228 --pilots Ann,Bob",
       input: "hint\nhl\nhint\ndl\nquit\n",

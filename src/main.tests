@@ -45,7 +45,7 @@ test "a referee that only reads the screen agrees with every turn" with scenario
 
 test "the board tells of the rain under a plane, which a photograph can be against" with scenarios {
   with_game(() => {
-    output = play("--seed 7", "s\ns\n")
+    output = play("--seed 138", "s\ns\n")
     expect lines_starting(output, "CLICK!").last()?.contains("against the rain at D8") == true
     expect lines_starting(output, "Rival D8 ").map(line => line.ends_with("   in rain")) == [true]
   })
@@ -348,7 +348,7 @@ test "a long album waits once, and quit or the end of the input prints the rest"
     expect game.wait_for_exit(1s) == 0
     expect top.ends_with(wait_line) and rest.starts_with("Rival +2  evening")
     expect top.trim_suffix(wait_line) + rest == piped_ending(wingovers)
-    expect rest.ends_with("The rival wins, 23 to 5.\nTo fly these skies again, add --seed 1\n")
+    expect rest.ends_with("The rival wins, 23 to 4.\nTo fly these skies again, add --seed 1\n")
   })
 }
 
@@ -471,7 +471,7 @@ fn in_picking_order(by_ann: [Text], by_bob: [Text]) -> List<Text> {
   lines
 }
 
-const rookies_replies = "dl cl cl w hl w w w dr r w d s hr hr w dr o dl cl cr hr w w"
+const winning_replies = "dl cl cl w hl w w w dr r w d s hr hr w dr o dl cl cr hr w w"
 
 fn against_wingovers(by_bob: Str) -> List<Text> {
   in_picking_order(List.filled(24, "w"), by_bob.words().map(key => "{key}"))
@@ -479,7 +479,7 @@ fn against_wingovers(by_bob: Str) -> List<Text> {
 
 test "two pilots fly a whole duel, to a win or a draw" with scenarios {
   (by_bob, verdict) =
-    each(("{rookies_replies}", "Bob wins, 23 to 5!"), ("w ".repeat(24), "It's a draw, 24 all."))
+    each(("{winning_replies}", "Bob wins, 23 to 5!"), ("w ".repeat(24), "It's a draw, 24 all."))
   with_game(() => {
     output = play("--seed 1 --pilots Ann,Bob", against_wingovers(by_bob).join("\n"))
     expect output.ends_with("\n\n{verdict}\nTo fly these skies again, add --seed 1\n")

@@ -19,7 +19,11 @@ pub spec fn beats(one: [Int], other: [Int]) -> Bool {
 pub fn Payoffs.is_beaten(self, row: Int) -> Bool {
   claim result == any other in @rows { beats(other, @rows[row]) }
 
-  @rows.any(other => every column in 0..@column_count { other[column] > @rows[row][column] })
+  own = @rows[row]
+  @rows.any(other => {
+    (every column in 0..@column_count { other[column] >= own[column] })
+      and any column in 0..@column_count { other[column] > own[column] }
+  })
 }
 
 // One side of the rehearsals. `regrets` says how much more each choice would have won so far.
@@ -95,7 +99,8 @@ pub fn solve(payoffs: Payoffs, rehearsals: Int) -> Mix {
   claim result.weights.size == payoffs.rows.size
   claim every row, weight in result.weights { weight == 0 or not payoffs.is_beaten(row) }
 
-  // Rehearsals would be slow to drop a row that only just loses to another, so those sit out.
+  // Rehearsals are slow to drop a row that only just loses to another, and keep one that only loses
+  // to a poor reply. So beaten rows sit out.
   contenders =
     List.filled_by(payoffs.rows.size, row => row).filter(row => not payoffs.is_beaten(row))
   odds = rehearse(Payoffs { ..payoffs, rows: contenders.map(row => payoffs.rows[row]) }, rehearsals)
