@@ -15,7 +15,9 @@ pub fn Adviser.new(seed: u64) -> Adviser { Adviser { rng: random.stream(seed, 1)
 pub fn Adviser.hint(edit self, now: Pass) -> Maneuver uses nothing {
   require not now.is_over()
   claim now.player.plane.can_fly(result)
-  claim if now.turn == pass.last_turn { not blunders.is_plainly_worse(now.swapped(), result) }
+  claim if now.turn == pass.last_turn {
+    not blunders.is_plainly_worse(now.swapped(), :points, result)
+  }
 
   // It's the ace's one pick, with the seats traded.
   claim computer.choose.calls.size == 1 and computer.choose returned result

@@ -1,25 +1,51 @@
 // Says which picks are plainly bad, for the claims that the computer and its hints never make one.
 // The pilot who picks is in the computer's seat.
+import ./duel { Goal }
 import ./flight { Maneuver }
 import ./pass { Pass }
 
-// How far the pilot would lead in this pass, once both maneuvers have been flown.
-pub spec fn outcome(now: Pass, own: Maneuver, reply: Maneuver) -> Int {
+// What a pair of maneuvers comes to for the pilot. For points, that's its lead in this pass. To
+// win, it's 1 for a win, 0 for a draw and -1 for a loss.
+pub spec fn outcome(now: Pass, goal: Goal, own: Maneuver, reply: Maneuver) -> Int {
   if now.is_over() or not now.computer.plane.can_fly(own) or not now.player.plane.can_fly(reply) {
     return 0
   }
 
   next = now.after(reply, own)
-  next.computer.score - next.player.score
+  lead = next.computer.score - next.player.score
+  :win(earlier_lead) = goal else return lead
+  if earlier_lead + lead > 0 { 1 } else if earlier_lead + lead == 0 { 0 } else { -1 }
 }
 
 // `other` does as well as `own` against every reply, and better against some.
-pub spec fn outdoes(now: Pass, other: Maneuver, own: Maneuver) -> Bool {
+pub spec fn outdoes(now: Pass, goal: Goal, other: Maneuver, own: Maneuver) -> Bool {
   replies = now.player.plane.options()
-  (every reply in replies { outcome(now, other, reply) >= outcome(now, own, reply) })
-    and any reply in replies { outcome(now, other, reply) > outcome(now, own, reply) }
+  (every reply in replies {
+    outcome(now, goal, other, reply) >= outcome(now, goal, own, reply)
+  })
+    and any reply in replies {
+      outcome(now, goal, other, reply) > outcome(now, goal, own, reply)
+    }
 }
 
-pub spec fn is_plainly_worse(now: Pass, own: Maneuver) -> Bool {
-  any other in now.computer.plane.options() { outdoes(now, other, own) }
+pub spec fn is_plainly_worse(now: Pass, goal: Goal, own: Maneuver) -> Bool {
+  any other in now.computer.plane.options() { outdoes(now, goal, other, own) }
+}
+
+spec fn is_sure_win(now: Pass, goal: Goal, own: Maneuver) -> Bool {
+  goal is :win(_)
+    and every reply in now.player.plane.options() { outcome(now, goal, own, reply) == 1 }
+}
+
+pub spec fn risks_sure_win(now: Pass, goal: Goal, own: Maneuver) -> Bool {
+  not is_sure_win(now, goal, own)
+    and any other in now.computer.plane.options() { is_sure_win(now, goal, other) }
+}
+
+// On a pass's last turn, the pick throws away points, a better result or a sure win.
+pub spec fn is_blunder(now: Pass, goal: Goal, own: Maneuver) -> Bool {
+  now.turn == pass.last_turn
+    and (is_plainly_worse(now, :points, own)
+      or is_plainly_worse(now, goal, own)
+      or risks_sure_win(now, goal, own))
 }

@@ -1,6 +1,7 @@
 // The computer's pilot. It's given the pass as both pilots see it, and nothing else.
 import random
 import ./blunders
+import ./duel { Goal }
 import ./pass { Pass }
 import ./flight { Maneuver }
 import ./mixing { Payoffs }
@@ -23,7 +24,7 @@ const rough_rehearsals = 20
 fn weigh_pairs(now: Pass, foresight: Size) -> Payoffs {
   require not now.is_over()
   claim result.rows.size == now.computer.plane.options().size
-  claim if now.turn == pass.last_turn { holds_outcomes(result, now) }
+  claim if now.turn == pass.last_turn { holds_outcomes(result, now, :points) }
 
   Payoffs {
     rows: now.computer.plane.options().map(own => weigh_replies(now, own, foresight)),
@@ -37,7 +38,7 @@ fn weigh_replies(now: Pass, own: Maneuver, foresight: Size) -> List<Int> {
   claim result.size == now.player.plane.options().size
   claim if now.turn == pass.last_turn {
     every column, reply in now.player.plane.options() {
-      result[column] == blunders.outcome(now, own, reply) * one_point
+      result[column] == blunders.outcome(now, :points, own, reply) * one_point
     }
   }
 
@@ -72,37 +73,37 @@ pub fn choose(now: Pass, skill: Skill, edit rng: random.Rng) -> Maneuver uses no
     own == result and not weigh_pairs(now, skill.foresight).is_beaten(row)
   }
 
-  claim if now.turn == pass.last_turn { not blunders.is_plainly_worse(now, result) }
+  claim if now.turn == pass.last_turn { not blunders.is_plainly_worse(now, :points, result) }
 
   payoffs = weigh_pairs(now, skill.foresight)
   row = mixing.solve(payoffs, close_rehearsals).draw(edit rng)
   prove if now.turn == pass.last_turn {
-    not blunders.is_plainly_worse(now, now.computer.plane.options()[row])
+    not blunders.is_plainly_worse(now, :points, now.computer.plane.options()[row])
   } by {
-    unbeaten_is_sound(now, payoffs, row)
+    unbeaten_is_sound(now, :points, payoffs, row)
   }
 
   now.computer.plane.options()[row]
 }
 
 // Each payoff is what its pair of maneuvers comes to by the rules.
-spec fn holds_outcomes(payoffs: Payoffs, now: Pass) -> Bool {
+spec fn holds_outcomes(payoffs: Payoffs, now: Pass, goal: Goal) -> Bool {
   payoffs.rows.size == now.computer.plane.options().size
     and payoffs.column_count == now.player.plane.options().size
     and every row, own in now.computer.plane.options() {
       every column, reply in now.player.plane.options() {
-        payoffs.rows[row][column] == blunders.outcome(now, own, reply) * one_point
+        payoffs.rows[row][column] == blunders.outcome(now, goal, own, reply) * one_point
       }
     }
 }
 
-proof fn unbeaten_is_sound(now: Pass, payoffs: Payoffs, row: Int) {
-  require holds_outcomes(payoffs, now) and 0 <= row < payoffs.rows.size
+proof fn unbeaten_is_sound(now: Pass, goal: Goal, payoffs: Payoffs, row: Int) {
+  require holds_outcomes(payoffs, now, goal) and 0 <= row < payoffs.rows.size
   require every other in payoffs.rows { not mixing.beats(other, payoffs.rows[row]) }
-  claim not blunders.is_plainly_worse(now, now.computer.plane.options()[row])
+  claim not blunders.is_plainly_worse(now, goal, now.computer.plane.options()[row])
 
   options = now.computer.plane.options()
-  prove every at, other in options { not blunders.outdoes(now, other, options[row]) } by {
+  prove every at, other in options { not blunders.outdoes(now, goal, other, options[row]) } by {
     prove not mixing.beats(payoffs.rows[at], payoffs.rows[row])
   }
 }

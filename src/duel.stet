@@ -101,6 +101,9 @@ pub fn sunny_seat(at: Int) -> Seat {
   if at % 2 == 0 { :player } else { :computer }
 }
 
+// What a pilot flies a turn for. To win, its lead from the earlier passes counts too.
+pub type Goal = points | win(earlier_lead: Int)
+
 // `passes` has those that are over, then the one being flown, and then those to come.
 pub type Duel { pub readonly passes: List<Pass>, pub readonly album: List<Photo> }
   // Every point that a pilot has is for one of its photographs in the album.
@@ -140,6 +143,21 @@ pub fn Duel.score(self, seat: Seat) -> Int {
   claim result == @album.sum(photo => points_for(seat, photo))
 
   @passes.sum(each => if seat is :player { each.player.score } else { each.computer.score })
+}
+
+// Only the duel's last turn is flown to win.
+pub fn Duel.goal(self, at: Int, seat: Seat) -> Goal {
+  claim (result is :win(_)) == (at == @passes.size - 1 and @passes[at].turn == pass.last_turn)
+  claim if result is :win(earlier_lead) {
+    seen = @seen_from(at, seat)
+    earlier_lead + seen.player.score - seen.computer.score
+      == @album.sum(photo => points_for(seat, photo))
+        - @album.sum(photo => points_for(seat.other(), photo))
+  }
+
+  now = @seen_from(at, seat)
+  if at != @passes.size - 1 or now.turn != pass.last_turn { return :points }
+  :win((@score(seat) - now.player.score) - (@score(seat.other()) - now.computer.score))
 }
 
 pub fn Duel.fly(edit self, at: Int, by_player: Maneuver, by_computer: Maneuver) -> Turn {

@@ -3,6 +3,7 @@ import cli
 import random
 import unix { Terminal }
 import ./adviser { Adviser }
+import ./blunders
 import ./briefing
 import ./command
 import ./computer { Skill }
@@ -102,6 +103,11 @@ fn ask(
     last Adviser.hint returned maneuver and own.plane.can_fly(maneuver)
   }
 
+  // No hint throws away points or a win, going by the asker's own total.
+  claim before screen.hint(maneuver) {
+    not blunders.is_blunder(game.seen_from(at, seat).swapped(), game.goal(at, seat), maneuver)
+  }
+
   now = game.seen_from(at, seat)
   var reply: List<Text> = ["\n{screen.board(game, at, seat, names)}"]
   while pager.show(reply) {
@@ -143,6 +149,11 @@ fn play_turn(
 
   claim before computer.choose(_, _, _) { ask never returned _ }
   claim before Duel.fly(by_computer: flown) { computer.choose.calls[0].result == flown }
+
+  // What it flies never throws away points or a win.
+  claim before Duel.fly(by_computer: flown) {
+    not blunders.is_blunder((old game).passes[at], (old game).goal(at, :computer), flown)
+  }
 
   // Both pick for the pass as it stands, and nothing is printed here that could give the pick away.
   claim before computer.choose(seen, level, _) {
