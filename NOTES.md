@@ -35,6 +35,8 @@ SPEC.md is a brief, so these were decided here.
 17. Neither the computer nor a hint picks a maneuver when another does as well against every reply,
     and better against some. On a pass's last turn that goes by points gained less points given,
     and earlier by the computer's own reckoning of what follows.
+18. On the duel's last turn, neither picks a maneuver when another's result is as good against every
+    reply, and better against some. So a sure win is always taken.
 
 ## Other rules
 - A line of sight has missed a shower if it only touches its corner, or reaches it exactly at the
@@ -44,6 +46,9 @@ SPEC.md is a brief, so these were decided here.
 - Showers drift across the sunlight, and what leaves one side of the chart enters at the other.
 - The computer and its hints are equally likely to pick maneuvers that do the same against every
   reply.
+- They fly the duel's last turn for the result, by both totals, with a draw worth half a win. All
+  earlier turns are flown for points. So is the last, if the best maneuvers all have the same
+  results, as when the duel is settled or there are several sure wins.
 - Equal totals are a draw. Quitting, or the end of the input, shows the album and names no winner.
 - When its input is a terminal, the game waits for Enter before each pass, after a photograph, and
   wherever else a line would scroll off unread. From a pipe or a file it never waits.

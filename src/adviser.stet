@@ -2,6 +2,7 @@
 import random
 import ./blunders
 import ./computer
+import ./duel { Goal }
 import ./flight { Maneuver }
 import ./pass { Pass }
 
@@ -12,16 +13,16 @@ pub type Adviser { rng: random.Rng }
 pub fn Adviser.new(seed: u64) -> Adviser { Adviser { rng: random.stream(seed, 1) } }
 
 // Draws a maneuver for the player's plane, at the ace's own odds.
-pub fn Adviser.hint(edit self, now: Pass) -> Maneuver uses nothing {
+pub fn Adviser.hint(edit self, now: Pass, goal: Goal) -> Maneuver uses nothing {
   require not now.is_over()
   claim now.player.plane.can_fly(result)
-  claim if now.turn == pass.last_turn {
-    not blunders.is_plainly_worse(now.swapped(), :points, result)
-  }
+  claim not blunders.is_blunder(now.swapped(), goal, result)
 
   // It's the ace's one pick, with the seats traded.
   claim computer.choose.calls.size == 1 and computer.choose returned result
-  claim before computer.choose(seen, level, _) { seen == now.swapped() and level == :ace }
+  claim before computer.choose(seen, aim, level, _) {
+    seen == now.swapped() and aim == goal and level == :ace
+  }
 
-  computer.choose(now.swapped(), :ace, edit @rng)
+  computer.choose(now.swapped(), goal, :ace, edit @rng)
 }

@@ -15,15 +15,15 @@ test "a hint can be flown, wherever the planes are" (
     computer: Pilot { plane: rival },
   }
 
-  expect player.options().has(adviser.hint(now))
+  expect player.options().has(adviser.hint(now, :points))
 }
 
 test "hints are the picks that the ace would make in my place, one fresh draw after another" {
   var rng = random.new(8), adviser = Adviser(8)
   aces_pass = Pass.start(:morning, edit rng).swapped()
   var same_luck = copy adviser.rng
-  picks = List.filled_by(20, _ => computer.choose(aces_pass, :ace, edit same_luck))
-  expect List.filled_by(20, _ => adviser.hint(aces_pass.swapped())) == picks
+  picks = List.filled_by(20, _ => computer.choose(aces_pass, :points, :ace, edit same_luck))
+  expect List.filled_by(20, _ => adviser.hint(aces_pass.swapped(), :points)) == picks
   expect Set.of(picks).size > 1
 }
 

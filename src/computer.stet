@@ -1,4 +1,4 @@
-// The computer's pilot. It's given the pass as both pilots see it, and nothing else.
+// The computer's pilot. It's given the pass as both pilots see it and its goal, and nothing else.
 import random
 import ./blunders
 import ./duel { Goal }
@@ -63,27 +63,58 @@ fn sun_advantage(now: Pass) -> Int {
   (5 * sight.dot(now.sky.sun.light())).clamp(-one_point / 2, one_point / 2)
 }
 
-pub fn choose(now: Pass, skill: Skill, edit rng: random.Rng) -> Maneuver uses nothing {
+// Turns the payoffs of the duel's last turn into wins, draws and losses. A draw is halfway between.
+fn weigh_results(points: Payoffs, earlier_lead: Int) -> Payoffs {
+  claim result.rows.size == points.rows.size and result.column_count == points.column_count
+  claim every row in 0..points.rows.size, column in 0..points.column_count {
+    result.rows[row][column]
+      == (earlier_lead * one_point + points.rows[row][column]).sign() * one_point
+  }
+
+  Payoffs {
+    ..points,
+    rows: points.rows.map(
+      row => row.map(lead => (earlier_lead * one_point + lead).sign() * one_point)
+    ),
+  }
+}
+
+pub fn choose(now: Pass, goal: Goal, skill: Skill, edit rng: random.Rng) -> Maneuver uses nothing {
   require not now.is_over()
+  require goal is :points or now.turn == pass.last_turn
   claim now.computer.plane.can_fly(result)
   claim result.slowest <= now.computer.plane.speed <= result.fastest
 
-  // No other maneuver is plainly better by its own reckoning, or on a pass's last turn by points.
+  // No other maneuver is plainly better, by its own reckoning or by the rules.
   claim any row, own in now.computer.plane.options() {
     own == result and not weigh_pairs(now, skill.foresight).is_beaten(row)
   }
 
-  claim if now.turn == pass.last_turn { not blunders.is_plainly_worse(now, :points, result) }
+  claim not blunders.is_blunder(now, goal, result)
 
-  payoffs = weigh_pairs(now, skill.foresight)
-  row = mixing.solve(payoffs, close_rehearsals).draw(edit rng)
-  prove if now.turn == pass.last_turn {
-    not blunders.is_plainly_worse(now, :points, now.computer.plane.options()[row])
-  } by {
-    unbeaten_is_sound(now, :points, payoffs, row)
+  points = weigh_pairs(now, skill.foresight)
+  outcomes = if goal is :win(earlier_lead) {
+    weigh_results(points, earlier_lead)
+  } else {
+    copy points
   }
 
-  now.computer.plane.options()[row]
+  prove if now.turn == pass.last_turn { holds_outcomes(outcomes, now, goal) }
+
+  // A maneuver that's beaten on points is beaten or matched on results, so some are unbeaten in
+  // both.
+  row = mixing.solve(outcomes, points, close_rehearsals).draw(edit rng)
+  choice = now.computer.plane.options()[row]
+  prove if now.turn == pass.last_turn { not blunders.is_plainly_worse(now, :points, choice) } by {
+    unbeaten_is_sound(now, :points, points, row)
+  }
+
+  prove if now.turn == pass.last_turn { not blunders.is_plainly_worse(now, goal, choice) } by {
+    unbeaten_is_sound(now, goal, outcomes, row)
+  }
+
+  proof blunders.risk_is_plainly_worse(now, goal, choice)
+  choice
 }
 
 // Each payoff is what its pair of maneuvers comes to by the rules.
@@ -98,8 +129,7 @@ spec fn holds_outcomes(payoffs: Payoffs, now: Pass, goal: Goal) -> Bool {
 }
 
 proof fn unbeaten_is_sound(now: Pass, goal: Goal, payoffs: Payoffs, row: Int) {
-  require holds_outcomes(payoffs, now, goal) and 0 <= row < payoffs.rows.size
-  require every other in payoffs.rows { not mixing.beats(other, payoffs.rows[row]) }
+  require holds_outcomes(payoffs, now, goal) and mixing.is_unbeaten(payoffs, row)
   claim not blunders.is_plainly_worse(now, goal, now.computer.plane.options()[row])
 
   options = now.computer.plane.options()

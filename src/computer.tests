@@ -14,7 +14,7 @@ fn last_chance(computer: Plane, player: Plane) -> Pass {
 
 fn choices(now: Pass, skill: Skill) -> List<Maneuver> {
   var rng = random.new(1), seen = List<Maneuver>()
-  for _ in 0..30 { seen.push_unique(choose(now, skill, edit rng)) }
+  for _ in 0..30 { seen.push_unique(choose(now, :points, skill, edit rng)) }
   seen
 }
 
@@ -46,7 +46,7 @@ test "it picks a maneuver that it can fly, wherever the planes are" (
 ) {
   var rng = random.new(seed)
   now = Pass { ..last_chance(computer, player), turn: 1 }
-  expect computer.options().has(choose(now, :rookie, edit rng))
+  expect computer.options().has(choose(now, :points, :rookie, edit rng))
 }
 
 fn lead(now: Pass) -> Int { 100 * (now.computer.score - now.player.score) }
@@ -63,7 +63,7 @@ test "no reply does much better than it should against the computer's actual pic
   var rng = random.new(each(1..=3))
   start = Pass { ..Pass.start(:midday, edit rng), turn: pass.last_turn }
   now = each(start, start.swapped())
-  picks = List.filled_by(300, _ => choose(now, :rookie, edit rng))
+  picks = List.filled_by(300, _ => choose(now, :points, :rookie, edit rng))
   best = best_final_lead(now)
   for reply in now.player.plane.options() {
     average = picks.sum(own => lead(now.after(reply, own))) / picks.size
@@ -71,6 +71,60 @@ test "no reply does much better than it should against the computer's actual pic
     // Chance alone moves an average of 300 picks by about 0.06 of a point.
     expect average >= best - 20
   }
+}
+
+type Lead = Int where -4 <= it <= 4
+
+test "whatever the totals, it has a maneuver for the duel's last turn" (
+  computer: Plane,
+  player: Plane,
+  earlier_lead: Lead,
+  seed: Int,
+) {
+  var rng = random.new(seed)
+  now = Pass {
+    ..Pass.start(:midday, edit rng),
+    turn: pass.last_turn,
+    player: Pilot { plane: player },
+    computer: Pilot { plane: computer },
+  }
+
+  expect computer.options().has(choose(now, :win(earlier_lead), :rookie, edit rng))
+}
+
+// The computer's share of the win, in percent.
+fn share(earlier_lead: Int, end: Pass) -> Int {
+  own = earlier_lead + end.computer.score
+  if own > end.player.score { 100 } else if own == end.player.score { 50 } else { 0 }
+}
+
+test "on the duel's last turn, no reply gets a much better result than it should" {
+  var rng = random.new(each(1..=3))
+  start = Pass { ..Pass.start(:midday, edit rng), turn: pass.last_turn }
+  now = each(start, start.swapped())
+  earlier_lead = each(-2..=2)
+  options = now.computer.plane.options()
+  rows = now.player.plane.options()
+    .map(reply => options.map(own => -share(earlier_lead, now.after(reply, own))))
+  best = -mixing.value(Payoffs { rows, column_count: options.size }, 500)
+  picks = List.filled_by(300, _ => choose(now, :win(earlier_lead), :rookie, edit rng))
+  for reply in now.player.plane.options() {
+    // Chance alone moves an average of 300 picks by up to 3 percent.
+    expect picks.sum(own => share(earlier_lead, now.after(reply, own))) / picks.size >= best - 9
+  }
+}
+
+test "once the result is settled, it plays just as it would for points" (
+  seed: Int,
+  has_sun: Bool,
+  is_winning: Bool,
+) {
+  var rng = random.new(seed)
+  start = Pass { ..Pass.start(:midday, edit rng), turn: pass.last_turn }
+  now = if has_sun { start.swapped() } else { start }
+  var same_luck = copy rng
+  expect choose(now, :win(if is_winning { 4 } else { -4 }), :rookie, edit rng)
+    == choose(now, :points, :rookie, edit same_luck)
 }
 
 // The player can only wing over, and after that there's one more turn.
@@ -99,5 +153,5 @@ test "the ace's pick is close to the best over two turns, wherever it is" (
   now = two_turns_left(computer)
   best = computer.options().map(own => best_final_lead(now.after(:wingover, own))).max()
     else panic("there's always an option")
-  expect best_final_lead(now.after(:wingover, choose(now, :ace, edit rng))) >= best - 5
+  expect best_final_lead(now.after(:wingover, choose(now, :points, :ace, edit rng))) >= best - 5
 }

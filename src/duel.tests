@@ -1,8 +1,8 @@
 import ./computer { Skill }
 
 // A pilot with no skill picks at random.
-fn pick(now: Pass, skill: Skill?, edit rng: random.Rng) -> Maneuver {
-  if skill is some(level) { return computer.choose(now, level, edit rng) }
+fn pick(now: Pass, goal: Goal, skill: Skill?, edit rng: random.Rng) -> Maneuver {
+  if skill is some(level) { return computer.choose(now, goal, level, edit rng) }
   rng.choice(now.computer.plane.options()) else panic("there's always an option")
 }
 
@@ -11,8 +11,10 @@ fn flown(seed: Int, player: Skill?, rival: Skill?) -> Duel {
   var duel = Duel(edit rng), turns = 0
   while duel.current() is some(at) {
     now = duel.passes[at]
-    _ = duel.fly(at, pick(now.swapped(), player, edit rng), pick(now, rival, edit rng))
     turns += 1
+    expect (duel.goal(at, :player) is :win(_)) == (turns == 24)
+    by_player = pick(now.swapped(), duel.goal(at, :player), player, edit rng)
+    _ = duel.fly(at, by_player, pick(now, duel.goal(at, :computer), rival, edit rng))
   }
 
   expect turns == 24

@@ -95,8 +95,10 @@ fn ask(
   }
 
   // A hint is for the pilot's own plane, and what's shown is the one that was just drawn.
-  claim before Adviser.hint(_, seen) {
-    seen == game.seen_from(at, seat) and last command.parse returned :hint
+  claim before Adviser.hint(_, seen, goal) {
+    seen == game.seen_from(at, seat)
+      and goal == game.goal(at, seat)
+      and last command.parse returned :hint
   }
 
   claim before screen.hint(maneuver) {
@@ -121,7 +123,7 @@ fn ask(
       :fly(maneuver) => return maneuver
       :look(maneuver) => ["\n{screen.preview(now, maneuver)}"]
       :redraw => ["\n{screen.board(game, at, seat, names)}"]
-      :hint => [screen.hint(adviser.hint(now))]
+      :hint => [screen.hint(adviser.hint(now, game.goal(at, seat)))]
       :help => briefing.help().split_text("\n\n").map(paragraph => "\n{paragraph}")
       :quit => return none
     }
@@ -147,7 +149,7 @@ fn play_turn(
     computer.choose returned _ and computer.choose.calls.size == 1
   }
 
-  claim before computer.choose(_, _, _) { ask never returned _ }
+  claim before computer.choose(_, _, _, _) { ask never returned _ }
   claim before Duel.fly(by_computer: flown) { computer.choose.calls[0].result == flown }
 
   // What it flies never throws away points or a win.
@@ -156,8 +158,11 @@ fn play_turn(
   }
 
   // Both pick for the pass as it stands, and nothing is printed here that could give the pick away.
-  claim before computer.choose(seen, level, _) {
-    computer.choose called or (seen == (old game).passes[at] and level == skill)
+  claim before computer.choose(seen, goal, level, _) {
+    computer.choose called
+      or (seen == (old game).passes[at]
+        and goal == (old game).goal(at, :computer)
+        and level == skill)
   }
 
   claim before ask(shown, position, seat, names, _, _) {
@@ -171,7 +176,7 @@ fn play_turn(
   claim Duel.fly.calls.size <= 1
   claim if succeeds and result is some(turn) { Duel.fly returned turn } else { game == old game }
 
-  secret = computer.choose(game.passes[at], skill, edit rng)
+  secret = computer.choose(game.passes[at], game.goal(at, :computer), skill, edit rng)
   maneuver = try ask(game, at, :player, none, edit adviser, edit pager)
   game.fly(at, maneuver, secret)
 }

@@ -760,3 +760,22 @@ test "on the duel's last turn, hints play for the asker's result" with scenarios
     expect hints_in(output) == List.filled(50, hint_start + best)
   })
 }
+
+test "on the duel's last turn too, no hint or pick depends on a pick that's waiting"
+    with scenarios {
+  seed = each(1..=4)
+  with_game(() => {
+    seen = ["w", "l", "r", "s", "hl", "hr"].filter_map(pick => {
+      output =
+        play("--seed {seed} --pilots Ann,Bob", "w\n".repeat(46) + "{pick}\n" + "hint\n".repeat(20))
+      if output.contains("You can't") { none } else { output }
+    })
+
+    expect seen.size >= 2 and seen.all(output => output == seen[0])
+
+    picks = ["w", "l", "r", "s", "hl", "hr"].map(
+      pick => maneuvers_of("Rival", play("--seed {seed}", "w\n".repeat(23) + "{pick}\nw\n"))
+    )
+    expect picks.all(flown => flown.size == 24 and flown == picks[0])
+  })
+}

@@ -16,6 +16,11 @@ pub spec fn beats(one: [Int], other: [Int]) -> Bool {
     and any column in 0..one.size { one[column] > other[column] }
 }
 
+pub spec fn is_unbeaten(payoffs: Payoffs, row: Int) -> Bool {
+  0 <= row < payoffs.rows.size
+    and every other in payoffs.rows { not beats(other, payoffs.rows[row]) }
+}
+
 pub fn Payoffs.is_beaten(self, row: Int) -> Bool {
   claim result == any other in @rows { beats(other, @rows[row]) }
 
@@ -95,15 +100,23 @@ pub fn value(payoffs: Payoffs, rehearsals: Int) -> Int {
 // The odds of each row, in whole percents, so they may not add up to exactly 100.
 pub data Mix { weights: List<Size> }
 
-pub fn solve(payoffs: Payoffs, rehearsals: Int) -> Mix {
+// Plays for `payoffs`, or for `tiebreak` if the rows that contend are all alike in `payoffs`. A row
+// that's beaten in either has no chance, so some row has to be unbeaten in both.
+pub fn solve(payoffs: Payoffs, tiebreak: Payoffs, rehearsals: Int) -> Mix {
+  require tiebreak.rows.size == payoffs.rows.size
   claim result.weights.size == payoffs.rows.size
-  claim every row, weight in result.weights { weight == 0 or not payoffs.is_beaten(row) }
+  claim every row, weight in result.weights {
+    weight == 0 or (is_unbeaten(payoffs, row) and is_unbeaten(tiebreak, row))
+  }
 
   // Rehearsals are slow to drop a row that only just loses to another, and keep one that only loses
   // to a poor reply. So beaten rows sit out.
-  contenders =
-    List.filled_by(payoffs.rows.size, row => row).filter(row => not payoffs.is_beaten(row))
-  odds = rehearse(Payoffs { ..payoffs, rows: contenders.map(row => payoffs.rows[row]) }, rehearsals)
+  contenders = List
+    .filled_by(payoffs.rows.size, row => row)
+    .filter(row => not (payoffs.is_beaten(row) or tiebreak.is_beaten(row)))
+  is_tied = contenders.all(row => payoffs.rows[row] == payoffs.rows[contenders[0]])
+  played = if is_tied { tiebreak } else { payoffs }
+  odds = rehearse(Payoffs { ..played, rows: contenders.map(row => played.rows[row]) }, rehearsals)
   Mix {
     weights: List.filled_by(payoffs.rows.size, row => {
       if contenders.find(row) is some(at) { percent(odds[at]) } else { 0 }

@@ -1,8 +1,10 @@
 fn game(rows: List<List<Int>>) -> Payoffs { Payoffs { column_count: rows[0].size, rows } }
 
+fn solve_alone(payoffs: Payoffs, rehearsals: Int) -> Mix { solve(payoffs, payoffs, rehearsals) }
+
 // Each row's odds, to the nearest 5 percent.
 fn odds(rows: List<List<Int>>) -> List<Int> {
-  weights = solve(game(rows), 500).weights
+  weights = solve_alone(game(rows), 500).weights
   weights.map(weight => (weight * 40 / weights.sum() + 1) / 2 * 5)
 }
 
@@ -15,6 +17,12 @@ test "it finds the known answers to small games" {
 
 test "rows that are equally good are equally likely" {
   expect odds([[0, 0], [0, 0], [-1, -1], [0, 0], [0, 0]]) == [25, 25, 0, 25, 25]
+}
+
+test "the tiebreak sets the odds only if the best rows are alike without it" {
+  tiebreak = game([[300, 0], [0, 100], [900, -1], [0, 0]])
+  expect solve(game([[1, 1], [1, 1], [1, 0], [1, 1]]), tiebreak, 500).weights == [25, 75, 0, 0]
+  expect solve(game([[1, 0], [0, 1], [1, -1], [0, 0]]), tiebreak, 500).weights == [50, 50, 0, 0]
 }
 
 test "the value is what the mix wins on average" {
@@ -31,7 +39,7 @@ fn game_of(cells: [[Payoff; 4]; 5]) -> Payoffs {
 fn expect_near_best(cells: [[Payoff; 4]; 5]) {
   theirs = game([0, 1, 2, 3].map(column => cells.map(row => -Int(row[column]))))
   best = -value(theirs, 500)
-  weights = solve(game_of(cells), 500).weights
+  weights = solve_alone(game_of(cells), 500).weights
   for column in 0..4 {
     var won = 0
     for row, weight in weights { won += weight * cells[row][column] }
@@ -50,7 +58,7 @@ test "small differences beside large ones don't mislead it" {
 }
 
 test "a row that loses to another against every reply has no chance" (cells: [[Payoff; 4]; 5]) {
-  for row, weight in solve(game_of(cells), 200).weights {
+  for row, weight in solve_alone(game_of(cells), 200).weights {
     is_beaten = cells.any(other => [0, 1, 2, 3].all(column => other[column] > cells[row][column]))
     expect weight == 0 or not is_beaten
   }
@@ -62,7 +70,7 @@ type Coarse = Int where -1 <= it <= 1
 test "a row has no chance if another is never worse and sometimes better" (
   cells: [[Coarse; 3]; 6],
 ) {
-  weights = solve(game(cells.map(row => row.map(cell => 100 * cell))), 500).weights
+  weights = solve_alone(game(cells.map(row => row.map(cell => 100 * cell))), 500).weights
   for row, own in cells {
     for at, other in cells {
       if other == own {
