@@ -623,6 +623,7 @@ test "hidden typing can be corrected, and the corrections aren't shown" with sce
     "hé☼\u{7f}\u{7f}l",
     "dive left\u{15}hl",
     "hard right \u{17}left",
+    "hard\tr\u{17}left",
     "dive\u{17}\u{17}hl",
     "h\u{4}l\u{4}",
   )
@@ -632,6 +633,16 @@ test "hidden typing can be corrected, and the corrections aren't shown" with sce
     game.type_text("cr\r")
     expect becomes_true(1s, () => game.terminal_output().contains("Bob: climb right"))
     expect maneuvers_of("Ann", game.terminal_output()) == ["hard left"]
+  })
+}
+
+test "Ctrl-W after a Tab leaves a look as a look" with scenarios {
+  with_game(() => {
+    game = start_at_terminal("--seed 3 --pilots Ann,Bob", 24)
+    _ = answer(game, "")
+    shown = answer(game, "look\thl\u{17}w")
+    expect shown.starts_with("\n== If you fly \"wingover\" ==\n")
+    expect shown.ends_with("\nAnn, your maneuver? (or: look KEY, help, quit)\n")
   })
 }
 
