@@ -75,6 +75,7 @@ With `--pilots`:
 - The wait before a pass or after a photograph comes once, and the second pilot's board follows the
   first's pick at once.
 - At a terminal, nothing that's typed is shown, even at a wait in the album, and Enter doesn't move
-  the cursor. Ctrl-W, Ctrl-Z and Ctrl-\ work as usual, and typing is shown until `fg`.
+  the cursor. Ctrl-Z and Ctrl-\ work as usual, and typing is shown until `fg`.
+- Ctrl-W erases the last word, back to a space or a Tab. Punctuation is part of a word.
 - While typing is hidden, Ctrl-D in the middle of a line does nothing. A second one ends the input,
   and the unfinished line isn't flown. Printed lines end in CR LF, even in a pipe such as `| tee`.

@@ -109,5 +109,9 @@ fn last_char_start(line: [u8]) -> Size {
 }
 
 fn last_word_start(line: [u8]) -> Size {
-  if line.trim_end().find_last(' ') is some(space) { space + 1 } else { 0 }
+  if line.trim_end().find_last_where(byte => byte.is_space()) is some(space) {
+    space + 1
+  } else {
+    0
+  }
 }
