@@ -454,10 +454,17 @@ test "bad names, or any --rival with them, get just an error that names --pilots
   })
 }
 
-test "--help tells of --pilots" with scenarios {
+test "--help is printed exactly" with scenarios {
   with_game(() => {
-    expect lines_starting(play("--help", ""), "  --pilots")
-      == ["  --pilots A,B  two people share the keyboard, as in --pilots Ann,Bob"]
+    expect play("--help", "") == """
+      usage: rainbow [options]
+      A flying duel in which you photograph your rival inside your own rainbow.
+        --rival NAME  the computer's skill (one of rookie, ace) (rookie by default)
+        --pilots A,B  two people share the keyboard, as in --pilots Ann,Bob
+        --seed N      fly the same skies again
+        -h, --help
+
+      """
   })
 }
 
