@@ -468,6 +468,12 @@ test "--help is printed exactly" with scenarios {
   })
 }
 
+test "every line of --help fits in 80 columns" with scenarios {
+  with_game(() => {
+    for line in play("--help", "").lines() { expect line.char_count() <= 80 }
+  })
+}
+
 // Ann has the sun in the first pass of each sky, and Bob in the second.
 fn in_picking_order(by_ann: [Text], by_bob: [Text]) -> List<Text> {
   var lines = List<Text>()
