@@ -16,7 +16,7 @@ import ./screen
 
 // A flying duel in which you photograph your rival inside your own rainbow.
 data Options {
-  rival: Skill = :rookie,  // how good the computer is
+  rival: Skill = :rookie,  // the computer's skill
   pilots: Names?,          // two people share the keyboard, as in --pilots Ann,Bob
   seed: u64?,              // fly the same skies again
 }
