@@ -3,6 +3,7 @@
 import fcntl
 import os
 import select
+import shlex
 import signal
 import subprocess
 import termios
@@ -13,6 +14,7 @@ TWO_PILOTS = [PROGRAM, "--seed", "3", "--pilots", "Ann,Bob"]
 WAIT = b"(Press Enter.)\r\n"
 PROMPT = b"help, quit)\r\n"
 PATIENCE = 30
+AT_ONCE = 1.5  # The runtime itself gives up on unread output after 2 seconds.
 
 
 class Terminal:
@@ -49,14 +51,69 @@ class Terminal:
     def is_showing_typing(self):
         return bool(termios.tcgetattr(self.tty)[3] & termios.ECHO)
 
+    def hold_up_output(self, keys=b"\r" + b"look\r" * 60):
+        """Asks for more than a pipe or a terminal holds, and reads none of it."""
+        output = self.process.stdout or self.keys
+        assert select.select([output], [], [], PATIENCE)[0]
+        os.write(self.keys, keys)
+        time.sleep(0.5)
+        return self
+
+    def interrupt(self, how):
+        if isinstance(how, bytes):
+            os.write(self.keys, how)
+        else:
+            self.process.send_signal(how)
+
     def expect_restored(self, exit_code):
         assert self.process.wait(PATIENCE) == exit_code, self.process.returncode
         assert termios.tcgetattr(self.tty) == self.first_mode
         assert self.type(b"ls", b"ls") == b"ls"
 
 
-def eventually(is_done):
-    deadline = time.monotonic() + PATIENCE
+class Bash(Terminal):
+    def __init__(self):
+        settings = {**os.environ, "PS1": "$ ", "TERM": "dumb", "HISTFILE": ""}
+        super().__init__(["bash", "--norc", "-i"], env=settings)
+        self.type(b"", b"$ ")
+
+    def start(self, command, suffix=""):
+        """Returns the pid of the command, which takes the place of a shell that tells it."""
+        launcher = ["sh", "-c", 'echo $$ > pid; exec "$@"', "sh"]
+        open("pid", "w").close()
+        os.write(self.keys, f"{shlex.join(launcher + command)}{suffix}\r".encode())
+        eventually(lambda: os.path.getsize("pid") > 0)
+        return int(open("pid").read())
+
+    def read_to(self, text):
+        shown = b""
+        while text not in shown:
+            assert select.select([self.keys], [], [], PATIENCE)[0], (text, shown)
+            shown += os.read(self.keys, 65536)
+        return shown
+
+    def run(self, line):
+        os.write(self.keys, line + b"; echo do''ne\r")
+        return self.read_to(b"done\r\n")
+
+    def expect_gone(self, pid):
+        try:
+            eventually(lambda: state_of(pid) in ("", "Z"), AT_ONCE)
+        except AssertionError:
+            os.kill(pid, signal.SIGKILL)
+            raise
+        assert b" echo " in self.run(b"stty -a")
+        os.write(self.keys, b"exit\r")
+        self.process.wait(PATIENCE)
+
+
+def state_of(pid):
+    listing = subprocess.run(["ps", "-o", "stat=", "-p", str(pid)], capture_output=True, text=True)
+    return listing.stdout.strip()[:1]
+
+
+def eventually(is_done, seconds=PATIENCE):
+    deadline = time.monotonic() + seconds
     while not is_done():
         assert time.monotonic() < deadline
         time.sleep(0.01)
@@ -118,6 +175,25 @@ def test_ctrl_z_gives_the_terminal_back_until_fg():
     assert b"\nBob: climb right" in game.type(b"cr\r", WAIT)
     game.type(b"quit\r", b"--seed 3\r\n")
     game.expect_restored(0)
+
+
+def test_it_ends_while_a_pipe_holds_up_its_output():
+    for how, kind in (b"\x03", signal.SIGINT), (signal.SIGTERM, signal.SIGTERM):
+        game = Terminal(TWO_PILOTS, stdout=subprocess.PIPE).hold_up_output()
+        game.interrupt(how)
+        game.process.wait(AT_ONCE)
+        game.expect_restored(-kind)
+
+
+def test_kill_ends_it_after_ctrl_z_and_bg():
+    shell = Bash()
+    pid = shell.start(TWO_PILOTS)
+    shell.read_to(WAIT)
+    shell.type(b"\x1a", b"$ ")
+    shell.run(b"bg")
+    eventually(lambda: state_of(pid) == "T")
+    shell.run(b"kill %1")
+    shell.expect_gone(pid)
 
 
 def test_typing_is_shown_against_the_computer():
