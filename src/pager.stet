@@ -67,6 +67,10 @@ fn Pager.make_room(edit self, block: Str, footer: Footer) -> Bool {
 }
 
 fn Pager.print(edit self, block: Str) {
+  // While typing is hidden, only the game can act on Ctrl-C or a signal. Console.print would keep
+  // it from that for as long as the output goes unread.
+  claim if old @keyboard.is_hidden { Console.print never called }
+
   // While typing is hidden, the terminal doesn't go back to the left margin by itself.
   if @keyboard.is_hidden {
     Console.print(block.replace("\n", "\r\n") + "\r")

@@ -1,6 +1,7 @@
 #!/usr/bin/env python3
 """Plays at a real pseudo-terminal, since the simulated one never shows typing."""
 import fcntl
+import itertools
 import os
 import select
 import shlex
@@ -29,7 +30,7 @@ class Terminal:
 
     def attach(self):
         fcntl.ioctl(self.tty, termios.TIOCSCTTY, 0)
-        for kind in signal.SIGINT, signal.SIGHUP, signal.SIGTSTP:
+        for kind in signal.SIGINT, signal.SIGQUIT, signal.SIGHUP, signal.SIGTSTP:
             signal.signal(kind, signal.SIG_DFL)
 
     def type(self, keys, until):
@@ -59,11 +60,11 @@ class Terminal:
         time.sleep(0.5)
         return self
 
-    def interrupt(self, how):
+    def interrupt(self, how, pid=None):
         if isinstance(how, bytes):
             os.write(self.keys, how)
         else:
-            self.process.send_signal(how)
+            os.kill(pid or self.process.pid, how)
 
     def expect_restored(self, exit_code):
         assert self.process.wait(PATIENCE) == exit_code, self.process.returncode
@@ -183,6 +184,72 @@ def test_it_ends_while_a_pipe_holds_up_its_output():
         game.interrupt(how)
         game.process.wait(AT_ONCE)
         game.expect_restored(-kind)
+
+
+def test_every_way_to_end_it_works_whatever_it_is_doing():
+    def start(**options):
+        return Terminal(TWO_PILOTS, **options)
+
+    def at_a_wait():
+        game = start()
+        game.type(b"", WAIT)
+        return game
+
+    def after_the_input_ends():
+        """The pipe is filled from outside, so that it's the album that's held up."""
+        reading, writing = os.pipe()
+        game = start(stdout=writing)
+        shown = b""
+        while not shown.endswith(WAIT):
+            shown += os.read(reading, 65536)
+        while select.select([], [writing], [], 0)[1]:
+            os.write(writing, b"x" * select.PIPE_BUF)
+        os.write(game.keys, b"\x04")
+        time.sleep(0.2)
+        return game
+
+    states = [
+        at_a_wait,
+        lambda: start().reach_bob(),
+        lambda: start(stdout=subprocess.PIPE).hold_up_output(),
+        lambda: start().hold_up_output(),
+        after_the_input_ends,
+    ]
+    signals = signal.SIGINT, signal.SIGQUIT, signal.SIGTERM, signal.SIGHUP
+    ways = {b"\x03": signal.SIGINT, b"\x1c": signal.SIGQUIT, **{kind: kind for kind in signals}}
+    for number, reach in enumerate(states):
+        for how, kind in ways.items():
+            game = reach()
+            game.interrupt(how)
+            assert game.process.wait(AT_ONCE) == -kind, (number, how, game.process.returncode)
+            assert termios.tcgetattr(game.tty) == game.first_mode, (number, how)
+
+
+def test_kill_ends_it_however_it_left_the_foreground():
+    stops = b"\x1a", signal.SIGTSTP, signal.SIGSTOP, "&"
+    for stop, continues, kind in itertools.product(stops, (0, 1, 2), (b"TERM", b"HUP")):
+        shell = Bash()
+        pid = shell.start(TWO_PILOTS, " &" if stop == "&" else "")
+        if stop != "&":
+            shell.read_to(WAIT)
+            shell.interrupt(stop, pid)
+            shell.read_to(b"Stopped")
+        for _ in range(continues):
+            eventually(lambda: state_of(pid) == "T")
+            shell.run(b"bg")
+        eventually(lambda: state_of(pid) == "T")
+        shell.run(b"jobs; kill -" + kind + b" %1")
+        shell.expect_gone(pid)
+
+
+def test_keys_typed_while_output_is_held_up_are_kept():
+    lines = [b"look"] * 60 + [b"look hl", b"w", b"quit"]
+    game = Terminal(TWO_PILOTS, stdout=subprocess.PIPE).hold_up_output()
+    os.write(game.keys, b"look hr\x7fl\rdive\x15w\rquit\r")
+    output = game.process.communicate(timeout=PATIENCE)[0]
+    game.expect_restored(0)
+    piped = subprocess.run(TWO_PILOTS, input=b"\n".join(lines), capture_output=True).stdout
+    assert output.replace(WAIT, b"") == piped.replace(b"\n", b"\r\n")
 
 
 def test_kill_ends_it_after_ctrl_z_and_bg():
