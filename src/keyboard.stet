@@ -15,21 +15,30 @@ pub fn Keyboard.new() -> Keyboard { Keyboard { input: io.stdin(), is_hidden: fal
 // Runs `play` with a keyboard that shows nothing. The input has to be a terminal.
 pub fn hide_while<E>(play: fn(take Keyboard) fails E) {
   // The terminal's mode is restored when the program ends, but not if a signal kills it outright.
-  // And a shell shows typing while the game is stopped, so that's undone when it continues.
-  sockets.receive_signals([:int, :quit, :term, :hup, :cont], signals => {
+  // In the background, `hide` stops the game until `fg`, and only gives up for a signal that's
+  // caught by until_signal. With receive_signals, `kill %1` would leave it stopped.
+  (failure, received) = sockets.until_signal([:int, :quit, :term, :hup], 2s, () => {
+    keep_hidden(() => play(Keyboard { input: io.stdin(), is_hidden: true })) catch e {
+      return some(e)
+    }
+
+    none
+  })
+
+  // A signal makes the game fail at its next wait, which isn't worth a message.
+  if received is some(signal) { stop(signal) }
+  if take failure is some(e) { fail e }
+}
+
+// A shell shows typing while the game is stopped, so that's undone when it continues.
+fn keep_hidden<E>(play: fn() fails E) {
+  sockets.receive_signals([:cont], signals => {
     hide()
-    tasks.cancel_when(
-      () => play(Keyboard { input: io.stdin(), is_hidden: true }),
-      () => {
-        while signals.next() is some(signal) {
-          if signal is :cont {
-            hide() catch _ { stop(:hup) }  // The terminal has gone.
-          } else {
-            stop(signal)
-          }
-        }
-      },
-    )
+    tasks.cancel_when(play, () => {
+      while signals.next() is not none {
+        hide() catch _ { return }  // The terminal has gone, or a signal has come.
+      }
+    })
   })
 }
 
@@ -43,12 +52,7 @@ fn stop(signal: SignalKind) -> never {
 }
 
 fn suspend() {
-  // `kill %1` continues the game in the background, where setting the mode would stop it again.
-  sockets.receive_signals([:term, :hup], signals => {
-    _ = Terminal.set_input_mode(:stopped)
-    if signals.next(wait: 0s) is some(signal) { stop(signal) }
-  })
-
+  _ = Terminal.set_input_mode(:stopped)
   hide()
 }
 
