@@ -79,3 +79,5 @@ With `--pilots`:
 - Ctrl-W erases the last word, back to a space or a Tab. Punctuation is part of a word.
 - While typing is hidden, Ctrl-D in the middle of a line does nothing. A second one ends the input,
   and the unfinished line isn't flown. Printed lines end in CR LF, even in a pipe such as `| tee`.
+- Ctrl-C, Ctrl-\ and a signal to stop end the game at once, even if its output is going unread, and
+  so does `kill %1` after `bg`. Lines that are typed while the output is held up are kept.

@@ -5,10 +5,19 @@
 // here.
 import io
 import sockets
+import system { Stdout }
 import tasks
 import unix { SignalKind, Terminal }
 
-pub type Keyboard { input: io.Reader, pub readonly is_hidden: Bool }
+// While typing is hidden, `line` is the one that's being typed, and `entered` has the finished ones
+// that haven't been asked for yet, with none for the end of the input.
+pub type Keyboard {
+  input: io.Reader,
+  pub readonly is_hidden: Bool,
+  line: List<u8> = [],
+  previous: Key = :enter,
+  entered: Deque<List<u8>?> = Deque(),
+}
 
 pub fn Keyboard.new() -> Keyboard { Keyboard { input: io.stdin(), is_hidden: false } }
 
@@ -82,29 +91,68 @@ pub fn Keyboard.read_line(edit self) -> List<u8>? {
 
   if not @is_hidden { return @input.read_line() }
 
-  var line = List<u8>(), previous = Key.enter
-  while @input.fill(1) > 0 {
-    byte = @input.buffered()[0]
-    @input.skip(1)
-    key = key_for(byte)
-    match key {
-      :enter => return line
-      :backspace => line.truncate(last_char_start(line))
-      :erase_word => line.truncate(last_word_start(line))
-      :erase_line => line.clear()
-      :end => if line.is_empty() or previous is :end { return none }
-      :signal(signal) => stop(signal)
-      :suspend => {
-        line.clear()
-        suspend()
-      }
-      :other => line.push(byte)
-    }
+  while @entered.is_empty() {
+    key = try @read_key()
+    if key is :signal(signal) { stop(signal) }
+  }
 
-    previous = key
+  try @entered.pop_front()
+}
+
+// Writes to standard output while typing is hidden. Ctrl-C is then only a key, so the keys are read
+// for as long as the output is held up.
+pub fn Keyboard.write(edit self, text: Str) {
+  proved require @is_hidden
+  claim @is_hidden
+
+  typed = tasks.cancel_when(
+    () => @watch_for_signal(),
+    () => {
+      // If it's canceled, the rest gets no time to finish. If the pipe is closed or the disk is
+      // full, an ordinary write has the runtime deal with that as it does for any print.
+      if Stdout.write_unbuffered(text, more_ms: 0) is :failed(_) { Stdout.write(text) }
+    },
+  )
+
+  if typed is some(signal) { stop(signal) }
+  if tasks.is_canceled() { fail system.FsError.canceled }
+}
+
+// Reads keys until one is for a signal. Returns none if it's canceled first.
+fn Keyboard.watch_for_signal(edit self) -> SignalKind? {
+  while not tasks.is_canceled() {
+    // If the input has ended or failed, the next read_line finds that too.
+    key = @read_key() catch io.Error(_) { none }
+    if key is some(:signal(signal)) { return signal }
+    if key is none { _ = tasks.sleep(forever) }
   }
 
   none
+}
+
+// Reads a key and acts on it, except that a signal is left to the caller. Returns none if the
+// terminal has no more.
+fn Keyboard.read_key(edit self) -> Key? {
+  if @input.fill(1) == 0 { return none }
+  byte = @input.buffered()[0]
+  @input.skip(1)
+  key = key_for(byte)
+  match key {
+    :enter => @entered.push_back(replace(edit @line, []))
+    :backspace => @line.truncate(last_char_start(@line))
+    :erase_word => @line.truncate(last_word_start(@line))
+    :erase_line => @line.clear()
+    :end => if @line.is_empty() or @previous is :end { @entered.push_back(none) }
+    :signal(_) => {}
+    :suspend => {
+      @line.clear()
+      suspend()
+    }
+    :other => @line.push(byte)
+  }
+
+  @previous = key
+  key
 }
 
 // In UTF-8, a byte from 0x80 to 0xbf continues a character.

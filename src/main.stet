@@ -44,7 +44,11 @@ claim before play_shared_turn(names: flying) {
 }
 
 // Against the computer, the terminal's mode is never touched, so typing is shown.
-claim never uses Terminal.set_input_mode except [keyboard.hide_while, Keyboard.read_line]
+claim never uses Terminal.set_input_mode except [
+  keyboard.hide_while,
+  Keyboard.read_line,
+  Keyboard.write,
+]
 
 claim before keyboard.hide_while(_) {
   any cli.read<Options>(_, _, _, _, _) returned options { options.pilots is not none }

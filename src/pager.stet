@@ -73,7 +73,7 @@ fn Pager.print(edit self, block: Str) {
 
   // While typing is hidden, the terminal doesn't go back to the left margin by itself.
   if @keyboard.is_hidden {
-    Console.print(block.replace("\n", "\r\n") + "\r")
+    @keyboard.write("{block}\n".replace("\n", "\r\n"))
   } else {
     Console.print(block)
   }

@@ -221,7 +221,11 @@ def test_every_way_to_end_it_works_whatever_it_is_doing():
         for how, kind in ways.items():
             game = reach()
             game.interrupt(how)
-            assert game.process.wait(AT_ONCE) == -kind, (number, how, game.process.returncode)
+
+            # On a busy machine the runtime may exit with 131 before its own SIGQUIT has ended it.
+            # A shell reports the two alike.
+            endings = (-kind, 131) if kind == signal.SIGQUIT else (-kind,)
+            assert game.process.wait(AT_ONCE) in endings, (number, how, game.process.returncode)
             assert termios.tcgetattr(game.tty) == game.first_mode, (number, how)
 
 
