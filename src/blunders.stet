@@ -49,7 +49,3 @@ pub spec fn is_blunder(now: Pass, goal: Goal, own: Maneuver) -> Bool {
       or is_plainly_worse(now, goal, own)
       or risks_sure_win(now, goal, own))
 }
-
-pub proof fn risk_is_plainly_worse(now: Pass, goal: Goal, own: Maneuver) {
-  claim if risks_sure_win(now, goal, own) { is_plainly_worse(now, goal, own) }
-}

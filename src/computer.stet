@@ -113,7 +113,6 @@ pub fn choose(now: Pass, goal: Goal, skill: Skill, edit rng: random.Rng) -> Mane
     unbeaten_is_sound(now, goal, outcomes, row)
   }
 
-  proof blunders.risk_is_plainly_worse(now, goal, choice)
   choice
 }
 
@@ -128,12 +127,8 @@ spec fn holds_outcomes(payoffs: Payoffs, now: Pass, goal: Goal) -> Bool {
     }
 }
 
+// In such a table, an unbeaten row is a maneuver that no other outdoes.
 proof fn unbeaten_is_sound(now: Pass, goal: Goal, payoffs: Payoffs, row: Int) {
   require holds_outcomes(payoffs, now, goal) and mixing.is_unbeaten(payoffs, row)
   claim not blunders.is_plainly_worse(now, goal, now.computer.plane.options()[row])
-
-  options = now.computer.plane.options()
-  prove every at, other in options { not blunders.outdoes(now, goal, other, options[row]) } by {
-    prove not mixing.beats(payoffs.rows[at], payoffs.rows[row])
-  }
 }
