@@ -28,7 +28,7 @@ SPEC.md is a brief, so these were decided here.
 12. Two pilots get just the photographs and points that the same seed and maneuvers would give me
     and the computer.
 13. Without `--pilots`, my typing is shown. With it, the terminal shows typing again however the
-    game ends.
+    game ends, except by `kill -9`.
 14. A hint is always a maneuver that I can fly.
 15. A hint flies nothing, and never uses up my turn.
 16. A hint gives away nothing of a pick that's waiting for mine, the computer's or a pilot's.

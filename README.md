@@ -36,8 +36,9 @@ If you don't know what to fly, type `hint`. It doesn't use up your turn.
 
 The maneuver is picked as the ace would pick it in your place, whichever rival you're flying
 against. The ace mixes its maneuvers, and each hint is a fresh draw at its odds, so asking again may
-name another. Ask as often as you like, since hints never change the duel. The same seed, options
-and typed lines get the same hints.
+name another. Ask as often as you like, since hints never change the duel. The same seed and
+options get the same hints, if you type the same lines when you're asked for a maneuver. Lines typed
+at "(Press Enter.)" don't count.
 
 A duel is six passes of four turns. You fly each sky twice: first with the sun at your back, and
 then in the rival's place. A photograph is worth 1 to 3 points, more from nearer, and the higher
@@ -49,10 +50,13 @@ total wins.
 and both maneuvers are flown together. Each gets the board from their own seat, so `Y` is whoever is
 being asked. A seed gives the same skies as against the computer, with the first name in your seat.
 
-Nothing that's typed is shown, so you can both watch the screen. Backspace still works, Ctrl-U
-starts the line again, and Ctrl-C stops the game. You can both see what a `look` prints, so it may
-be a bluff. Either of you may ask for a `hint` for your own plane, and you both see that too. From a
-pipe or a file, the lines are read in the order of picking.
+Nothing that's typed is shown, so you can both watch the screen. Backspace and Ctrl-W still work,
+Ctrl-U starts the line again, and Ctrl-C stops the game. You can both see what a `look` prints, so
+it may be a bluff. Either of you may ask for a `hint` for your own plane, and you both see that too.
+From a pipe or a file, the lines are read in the order of picking.
+
+Typing is shown again however the game ends, except by `kill -9`, after which you may need
+`stty sane`.
 
 ## What's proved
 The proofs are about the rules. Three jobs around them are only tested: reading what you type as a
