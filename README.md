@@ -42,7 +42,8 @@ at "(Press Enter.)" don't count.
 
 A duel is six passes of four turns. You fly each sky twice: first with the sun at your back, and
 then in the rival's place. A photograph is worth 1 to 3 points, more from nearer, and the higher
-total wins.
+total wins. The computer and its hints fly for points until the duel's last turn. Then they fly to
+win, and count a draw as half a win.
 
 ### Two pilots
 `--pilots` takes two different names of 1 to 10 letters from A to Z, and can't be used with
@@ -56,12 +57,13 @@ it may be a bluff. Either of you may ask for a `hint` for your own plane, and yo
 From a pipe or a file, the lines are read in the order of picking.
 
 Typing is shown again however the game ends, except by `kill -9`, after which you may need
-`stty sane`.
+`stty sane`. While typing is hidden, Ctrl-C reaches only the game. So if you've piped it into a
+command that outlives it, such as `sleep 60`, that takes a second Ctrl-C.
 
 ## What's proved
 The proofs are about the rules. Three jobs around them are only tested: reading what you type as a
-maneuver or a command, choosing a good maneuver for the computer or a hint, and printing the text,
-apart from what's under "The screen" below.
+maneuver or a command, setting the odds among the maneuvers that the computer or a hint may pick,
+and printing the text, apart from what's under "The screen" below.
 
 Photographs
 - A photograph counts exactly when the rival is inside the ring and the line of sight meets rain
@@ -90,7 +92,13 @@ Fair play
   ever flown.
 - A line that's read as a mistake, `look`, `hint` or `help` neither flies a turn nor ends the duel.
 
-Hints
+The computer's picks, and hints
+- On a pass's last turn, neither is a maneuver that's plainly worse than another: one that gains no
+  more points, less those that it gives, against any reply, and fewer against some.
+- On the duel's last turn, nor is either plainly worse for the result, going by both totals. If a
+  maneuver is sure to win, so is the one that's picked.
+- On earlier turns, neither is plainly worse by the values that the computer gives each pair of
+  maneuvers. That those values are good ones is only tested.
 - A hint is always a maneuver that you can fly. It's picked by the ace, put in your place for this
   turn.
 
@@ -124,8 +132,11 @@ The screen
 - Each hint is a fresh draw, and a seed repeats them. A duel with hints prints just what it would
   without them, apart from their lines and prompts.
 - The computer's odds are close to the best possible for the values that it gives each pair of
-  maneuvers. It takes the best photograph of a rival that can't dodge, but may pass up a sure one
-  for a gamble that's worth as much. It dodges, and varies its dodges.
+  maneuvers, and equal maneuvers are equally likely. It takes the best photograph of a rival that
+  can't dodge, but may pass up a sure one for a gamble that's worth as much. It dodges, and varies
+  its dodges.
+- On the duel's last turn, its odds are close to the best for the result, or for points if the
+  result is settled.
 - The ace sets up its next photograph where the rookie doesn't, and outscores it over four duels.
 - At a terminal, the game waits before each pass, after a photograph, and just where a line would
   otherwise scroll off unread. Whole duels are checked at many heights (src/pages.tests), and their
@@ -133,8 +144,11 @@ The screen
 - Two pilots get the reports, the album and the verdict that the same seed and maneuvers give you
   and the computer, with their names, in lines of at most 80 columns.
 - On a real pseudo-terminal (test/terminal.py), their typing isn't shown, and the terminal shows
-  typing again after `quit`, Ctrl-D, Ctrl-C, Ctrl-Z, a closed pipe, SIGINT, SIGTERM or SIGHUP. After
-  `kill -9` it can't, and needs `stty sane`.
+  typing again after `quit`, Ctrl-D, Ctrl-C, Ctrl-Z, a closed pipe, SIGINT, SIGTERM or SIGHUP.
+  Ctrl-C and those signals end the game at once even if its output is going unread, and so does
+  `kill %1` after Ctrl-Z and `bg`.
+- In hidden typing, Ctrl-W erases one word, whether spaces or Tabs are between the words.
 
 The proofs are about calls that return, and don't rule out a crash. Arithmetic and indexes that the
-compiler couldn't prove safe are checked at run time. So is the range of the computer's odds.
+compiler couldn't prove safe are checked at run time. So is the range of the computer's odds, and
+that leaving out the plainly worse maneuvers leaves it one to pick.

@@ -1,4 +1,6 @@
 # Reviews
+The bugs and questions in both reviews of 2027-01-07 were fixed or settled by the ticket "Stop
+throwing away points and wins, and three smaller faults".
 
 ## 2027-01-07, after `hint` was added
 
