@@ -1,26 +1,15 @@
 // These tests run the real main on a simulated machine.
 import server/scenarios { HostProcess, becomes_true, run_command, start_command }
+import ./end_to_end/driver {
+  against_wingovers, answer, expect_prompt, fly_wingovers, hint_start, hints_in, in_picking_order,
+  leave, lines_starting, maneuvers_of, play, start_at_terminal, tall, wingovers, with_game,
+}
 import ./hint_transcripts
 import ./last_turn_transcripts
 import ./pages { Page, wait_line }
 import ./pilot_transcripts
 import ./referee
 import ./transcripts
-
-// A wingover can always be flown, so this gets through a whole duel.
-const wingovers = "w\n".repeat(24)
-
-fn lines_starting(output: Str, prefix: Str) -> List<Text> {
-  output.lines().filter(line => line.starts_with(prefix)).map(line => "{line}")
-}
-
-fn play(arguments: Str, input: [u8]) -> Text {
-  run = run_command(arguments, input: input)
-  expect run.exit_code == 0 and run.stderr == ""
-  run.stdout
-}
-
-fn with_game(scene: fn()) { scenarios.run(main, autostart: false, scene) }
 
 test "a duel is six passes of four turns, and then a verdict" with scenarios {
   with_game(() => {
@@ -141,20 +130,6 @@ test "quitting, or the end of the input, ends the duel with no winner" with scen
   })
 }
 
-fn expect_prompt(game: HostProcess, prompt: Str) {
-  expect becomes_true(1s, () => game.terminal_output().trim_end().ends_with(prompt))
-}
-
-fn start_at_terminal(arguments: Str, rows: Int) -> HostProcess {
-  game = start_command(arguments, has_terminal: true)
-  game.resize(80, rows)
-  expect_prompt(game, "(Press Enter.)")
-  game
-}
-
-// Everything fits on this many rows, so the only waits are for briefings and photographs.
-const tall = 60
-
 test "at a terminal, it waits after the briefing and after a photograph" with scenarios {
   with_game(() => {
     game = start_command("--seed 3", has_terminal: true)
@@ -196,17 +171,6 @@ test "at a terminal, it waits before each pass, and a key typed there isn't flow
       expect lines_starting(game.terminal_output(), prefix) == lines_starting(piped, prefix)
     }
   })
-}
-
-// Flies at a terminal, and presses Enter whenever it's asked to before a turn.
-fn fly_wingovers(game: HostProcess, turns: Int = 24) {
-  expect_prompt(game, "(Press Enter.)")
-  for turn in 1..=turns {
-    if game.terminal_output().trim_end().ends_with("(Press Enter.)") { game.type_text("\n") }
-    expect_prompt(game, "help, quit)")
-    game.type_text("w\n")
-    expect becomes_true(1s, () => lines_starting(game.terminal_output(), "You: ").size == turn)
-  }
 }
 
 test "at a terminal, the last turn's photograph waits for Enter too" with scenarios {
@@ -259,14 +223,6 @@ test "at a tall terminal, it waits just for a photograph or a briefing" with sce
   })
 }
 
-// Types a line, and returns what the game prints before it next stops.
-fn answer(game: HostProcess, line: Str) -> Text {
-  seen = game.terminal_output().size
-  game.type_text("{line}\n")
-  expect becomes_true(1s, () => game.terminal_output().size > seen)
-  game.terminal_output()[seen..].replace("\r\n", "\n")
-}
-
 // With this seed, the first two turns have a photograph and the third has none.
 fn start_third_turn(rows: Int) -> HostProcess {
   game = start_at_terminal("--seed 1", rows)
@@ -312,14 +268,6 @@ test "help waits between two paragraphs if it doesn't fit, and costs no turn" wi
     expect answer(game, "hl") == "\nYou turn first{rest}"
     expect answer(game, "w").starts_with(third_report)
   })
-}
-
-// Types quit or ends the input, and returns all that the game prints before it exits.
-fn leave(game: HostProcess, by_quitting: Bool) -> Text {
-  seen = game.terminal_output().size
-  if by_quitting { game.type_text("quit\n") } else { game.close_input() }
-  expect game.wait_for_exit(1s) == 0
-  game.terminal_output()[seen..].replace("\r\n", "\n")
 }
 
 // The album and what follows it, as a pipe gets them.
@@ -474,21 +422,7 @@ test "every line of --help fits in 80 columns" with scenarios {
   })
 }
 
-// Ann has the sun in the first pass of each sky, and Bob in the second.
-fn in_picking_order(by_ann: [Text], by_bob: [Text]) -> List<Text> {
-  var lines = List<Text>()
-  for turn, hers in by_ann {
-    lines += if turn / 4 % 2 == 0 { [hers, by_bob[turn]] } else { [by_bob[turn], hers] }
-  }
-
-  lines
-}
-
 const winning_replies = "dl cl cl w hl w w w dr r w d s hr hr w dr o dl cl cr hr w w"
-
-fn against_wingovers(by_bob: Str) -> List<Text> {
-  in_picking_order(List.filled(24, "w"), by_bob.words().map(key => "{key}"))
-}
 
 test "two pilots fly a whole duel, to a win or a draw" with scenarios {
   (by_bob, verdict) =
@@ -500,10 +434,6 @@ test "two pilots fly a whole duel, to a win or a draw" with scenarios {
     expect lines_starting(output, "The same sky")
       == List.filled(3, "The same sky again, with places traded. Bob has the sun.")
   })
-}
-
-fn maneuvers_of(name: Str, output: Str) -> List<Text> {
-  lines_starting(output, "{name}: ").map(line => "{line[name.size + 2..].cut(',').0}")
 }
 
 // The words of the reports, the album and the verdict, however they're padded and wrapped.
@@ -692,10 +622,6 @@ test "a game with hints, and the help that tells of them, is printed exactly" wi
   game = each(hint_transcripts.games())
   with_game(() => { expect play(game.arguments, game.input) == game.output })
 }
-
-const hint_start = "The ace might fly "
-
-fn hints_in(output: Str) -> List<Text> { lines_starting(output, hint_start) }
 
 test "each hint is a fresh draw, and a second run prints the same" with scenarios {
   with_game(() => {
