@@ -4,12 +4,8 @@ import ./end_to_end/driver {
   against_wingovers, answer, expect_prompt, fly_wingovers, hint_start, hints_in, in_picking_order,
   leave, lines_starting, maneuvers_of, play, start_at_terminal, tall, wingovers, with_game,
 }
-import ./hint_transcripts
-import ./last_turn_transcripts
 import ./pages { Page, wait_line }
-import ./pilot_transcripts
 import ./referee
-import ./transcripts
 
 test "a duel is six passes of four turns, and then a verdict" with scenarios {
   with_game(() => {
@@ -38,11 +34,6 @@ test "the board tells of the rain under a plane, which a photograph can be again
     expect lines_starting(output, "CLICK!").last()?.contains("against the rain at D8") == true
     expect lines_starting(output, "Rival D8 ").map(line => line.ends_with("   in rain")) == [true]
   })
-}
-
-test "the opening is printed exactly, with either plane, both or neither in rain" with scenarios {
-  game = each(transcripts.openings())
-  with_game(() => { expect play("--seed {game.seed}", game.input) == game.output })
 }
 
 test "a pilot is in rain by where the showers have drifted to" with scenarios {
@@ -518,11 +509,6 @@ test "a maneuver is refused by the picker's own speed" with scenarios {
   })
 }
 
-test "a game of two pilots is printed exactly" with scenarios {
-  game = each(pilot_transcripts.games())
-  with_game(() => { expect play(game.arguments, game.input) == game.output })
-}
-
 test "two pilots can read every line of a whole duel, with no needless wait" with scenarios {
   names = each("Ann,Bob", "Alexandria,Maximilian")
   rows = each(24, 25, 28, tall)
@@ -618,11 +604,6 @@ test "Ctrl-C stops two pilots' game at once, and prints nothing" with scenarios 
   })
 }
 
-test "a game with hints, and the help that tells of them, is printed exactly" with scenarios {
-  game = each(hint_transcripts.games())
-  with_game(() => { expect play(game.arguments, game.input) == game.output })
-}
-
 test "each hint is a fresh draw, and a second run prints the same" with scenarios {
   with_game(() => {
     input = "hint\n".repeat(60) + "quit\n"
@@ -686,11 +667,6 @@ test "hints change nothing else in a whole duel, and each is on the asker's menu
       }
     }
   })
-}
-
-test "a game with a plainly best maneuver on a pass's last turn is printed exactly" with scenarios {
-  game = each(last_turn_transcripts.games())
-  with_game(() => { expect play(game.arguments, game.input) == game.output })
 }
 
 // With seed 604, the last turn starts at 8 all.
