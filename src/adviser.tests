@@ -32,3 +32,12 @@ test "hints use none of the numbers that the duel draws" (seed: u64) {
   drawn = Set.of(List.filled_by(500, _ => duels.next()))
   for _ in 0..500 { expect not drawn.has(hints.next()) }
 }
+
+test "each seed's hints have their own luck" {
+  first_draws = List.filled_by(100, seed => {
+    var luck = Adviser(u64(seed)).rng
+    luck.next()
+  })
+
+  expect Set.of(first_draws).size == 100
+}

@@ -366,9 +366,12 @@ test "the seed that's printed repeats the duel" with scenarios {
   })
 }
 
-test "a bad option is refused" with scenarios {
-  arguments = each("--rival baron", "--seed -1", "--seed x")
-  with_game(() => { expect run_command(arguments).exit_code == 2 })
+test "a bad option gets just an error that names it" with scenarios {
+  (option, value) = each(("--rival", "baron"), ("--seed", "-1"), ("--seed", "x"))
+  with_game(() => {
+    run = run_command("{option} {value}")
+    expect run.exit_code == 2 and run.stdout == "" and run.stderr.contains(option)
+  })
 }
 
 test "bad names, or any --rival with them, get just an error that names --pilots" with scenarios {
