@@ -1,8 +1,9 @@
 // These tests run the real main on a simulated machine.
 import server/scenarios { HostProcess, becomes_true, run_command, start_command }
 import ./end_to_end/driver {
-  against_wingovers, answer, expect_prompt, fly_wingovers, hint_start, hints_in, in_picking_order,
-  leave, lines_starting, maneuvers_of, play, start_at_terminal, tall, wingovers, with_game,
+  blind_keys, against_wingovers, answer, expect_prompt, fly_wingovers, hint_start, hints_in,
+  in_picking_order, leave, lines_starting, maneuvers_of, play, start_at_terminal, tall, wingovers,
+  with_game,
 }
 import ./pages { Page, wait_line }
 import ./referee
@@ -19,12 +20,8 @@ test "a duel is six passes of four turns, and then a verdict" with scenarios {
 test "a referee that only reads the screen agrees with every turn" with scenarios {
   seed = each(1..=16)
   rival = if seed <= 2 { "ace" } else { "rookie" }
-
-  // The keys are typed blindly, so many are refused, and the rest fly every kind of maneuver.
-  var rng = random.new(seed)
-  keys = List.filled_by(300, _ => Maneuver.all[rng.below(Maneuver.all.size)].key)
   with_game(() => {
-    referee.expect_fair_duel(play("--seed {seed} --rival {rival}", keys.join("\n")))
+    referee.expect_fair_duel(play("--seed {seed} --rival {rival}", blind_keys(seed).join("\n")))
   })
 }
 
@@ -346,16 +343,17 @@ test "every line can be read at a terminal of any height, with no needless wait"
 }
 
 test "every line can be read, whatever is typed and however the height changes" with scenarios {
-  seed = each(1..=16)
+  (flying, people) = each(("", 1), ("--pilots Alexandria,Maximilian", 2))
+  seed = each(1..=16 / people)
   var rng = random.new(seed)
   heights = List.filled_by(7, _ => [0, 10, 24, 24, 25, 27, 28, 31, 60][rng.below(9)])
   choices: List<Text> =
     Maneuver.all.map(maneuver => "{maneuver.key}") + ["help", "hint", "look", "look w", "loop", ""]
 
   // Half of the duels are left early.
-  count = if seed % 2 == 0 { 300 } else { rng.below(45) }
+  count = if seed % 2 == 0 { 300 * people } else { rng.below(45 * people) }
   lines = List.filled_by(count, _ => choices[rng.below(choices.size)]) + ["quit"]
-  with_game(() => expect_readable_duel("--seed {seed}", lines, heights))
+  with_game(() => expect_readable_duel("--seed {seed} {flying}", lines, heights))
 }
 
 test "the seed that's printed repeats the duel" with scenarios {
@@ -442,10 +440,8 @@ fn results(output: Str) -> Text {
 
 test "two pilots get the photographs and points that I and the computer would" with scenarios {
   seed = each(1..=12)
-  var rng = random.new(seed)
-  keys = List.filled_by(300, _ => Maneuver.all[rng.below(Maneuver.all.size)].key)
   with_game(() => {
-    solo = play("--seed {seed}", keys.join("\n"))
+    solo = play("--seed {seed}", blind_keys(seed).join("\n"))
     picks = in_picking_order(maneuvers_of("You", solo), maneuvers_of("Rival", solo))
     expect picks.size == 48
 
@@ -517,19 +513,6 @@ test "two pilots can read every line of a whole duel, with no needless wait" wit
   rows = each(24, 25, 28, tall)
   lines: List<Text> = ["help", "look w", "loop"] + against_wingovers("w ".repeat(24))
   with_game(() => expect_readable_duel("--seed 3 --pilots {names}", lines, [rows]))
-}
-
-test "two pilots can read every line, whatever is typed and at changing heights" with scenarios {
-  seed = each(1..=8)
-  var rng = random.new(seed)
-  heights = List.filled_by(7, _ => [0, 24, 24, 25, 27, 28, 31, 60][rng.below(8)])
-  choices: List<Text> =
-    Maneuver.all.map(maneuver => "{maneuver.key}") + ["help", "hint", "look", "look w", "loop", ""]
-  count = if seed % 2 == 0 { 600 } else { rng.below(90) }
-  lines = List.filled_by(count, _ => choices[rng.below(choices.size)]) + ["quit"]
-  with_game(
-    () => expect_readable_duel("--seed {seed} --pilots Alexandria,Maximilian", lines, heights)
-  )
 }
 
 fn start_at_bobs_prompt(at_wait: Str, pick: Str) -> HostProcess {
@@ -653,8 +636,7 @@ fn without_hints(output: Str) -> Text {
 test "hints change nothing else in a whole duel, and each is on the asker's menu" with scenarios {
   rivals = each("--rival rookie", "--rival ace", "--pilots Ann,Bob")
   seed = each(1..=2)
-  var rng = random.new(seed)
-  keys = List.filled_by(300, _ => "{Maneuver.all[rng.below(Maneuver.all.size)].key}\n")
+  keys = blind_keys(seed).map(key => "{key}\n")
   with_game(() => {
     output = play("--seed {seed} {rivals}", keys.map(key => "hint\n{key}").join(""))
     expect without_hints(output) == play("--seed {seed} {rivals}", keys.join(""))

@@ -1,6 +1,8 @@
 // Runs the real main on a simulated machine, through a pipe or at a terminal, and reads what it
 // prints. The tests in this folder all play through these.
+import random
 import server/scenarios { HostProcess, becomes_true, run_command, start_command }
+import ../flight { Maneuver }
 import ../main
 
 pub fn with_game(scene: fn()) { scenarios.run(main.main, autostart: false, scene) }
@@ -13,6 +15,13 @@ pub fn play(arguments: Str, input: [u8]) -> Text {
 
 // A wingover can always be flown, so this gets through a whole duel.
 pub const wingovers = "w\n".repeat(24)
+
+// Enough keys for a whole duel. They're typed blindly, so many are refused, and the rest fly every
+// kind of maneuver.
+pub fn blind_keys(seed: Int) -> List<Text> {
+  var rng = random.new(seed)
+  List.filled_by(300, _ => "{Maneuver.all[rng.below(Maneuver.all.size)].key}")
+}
 
 pub fn lines_starting(output: Str, prefix: Str) -> List<Text> {
   output.lines().filter(line => line.starts_with(prefix)).map(line => "{line}")
