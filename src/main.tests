@@ -1,8 +1,8 @@
 // A duel against the computer, from start to end. The other rules each have a file in end_to_end/.
 import server/scenarios { run_command }
 import ./end_to_end/driver {
-  against_wingovers, answer, blind_keys, hint_start, hints_in, in_picking_order, lines_starting,
-  maneuvers_of, play, start_at_terminal, wingovers, with_game,
+  answer, blind_keys, hint_start, hints_in, lines_starting, play, start_at_terminal, wingovers,
+  with_game,
 }
 import ./referee
 
@@ -40,45 +40,12 @@ test "a pilot is in rain by where the showers have drifted to" with scenarios {
   })
 }
 
-test "the rival's maneuver doesn't depend on the player's" with scenarios {
-  arguments = "--seed {each(1..=3)} --rival {each("rookie", "ace")}"
-  with_game(() => {
-    expected = lines_starting(play(arguments, "w\n"), "Rival: ")
-    expect expected.size == 1
-    for key in ["s", "hl", "hr", "c"] {
-      expect lines_starting(play(arguments, "{key}\n"), "Rival: ") == expected
-    }
-  })
-}
-
 test "the rival is the rookie, unless the ace is asked for" with scenarios {
   with_game(() => {
     input = "w\n".repeat(4)
     rookie = play("--seed 1 --rival rookie", input)
     expect play("--seed 1", input) == rookie
     expect play("--seed 1 --rival ace", input) != rookie
-  })
-}
-
-test "the rival's maneuver isn't shown before the player has picked" with scenarios {
-  with_game(() => { expect not play("--seed 1", "").contains("Rival: ") })
-}
-
-test "nothing that the player can see depends on the rival's pick" with scenarios {
-  with_game(() => {
-    var picks_differ = false
-    for seed in 1..=6 {
-      commands = ["rookie", "ace"].map(rival => "--seed {seed} --rival {rival}")
-      seen = commands.map(
-        arguments => play(arguments, "look w\nlook\nhelp\nloop\n" + "hint\n".repeat(5))
-      )
-      expect seen[0] == seen[1]
-
-      picks = commands.map(arguments => lines_starting(play(arguments, "w\n"), "Rival: "))
-      if picks[0] != picks[1] { picks_differ = true }
-    }
-
-    expect picks_differ
   })
 }
 
@@ -174,100 +141,6 @@ test "every line of --help fits in 80 columns" with scenarios {
   })
 }
 
-const winning_replies = "dl cl cl w hl w w w dr r w d s hr hr w dr o dl cl cr hr w w"
-
-test "two pilots fly a whole duel, to a win or a draw" with scenarios {
-  (by_bob, verdict) =
-    each(("{winning_replies}", "Bob wins, 23 to 5!"), ("w ".repeat(24), "It's a draw, 24 all."))
-  with_game(() => {
-    output = play("--seed 1 --pilots Ann,Bob", against_wingovers(by_bob).join("\n"))
-    expect output.ends_with("\n\n{verdict}\nTo fly these skies again, add --seed 1\n")
-    expect lines_starting(output, "A new sky") == List.filled(3, "A new sky. Ann has the sun.")
-    expect lines_starting(output, "The same sky")
-      == List.filled(3, "The same sky again, with places traded. Bob has the sun.")
-  })
-}
-
-// The words of the reports, the album and the verdict, however they're padded and wrapped.
-fn results(output: Str) -> Text {
-  blocks = output.split_text("\n\n").filter(
-    block => ["photograph.", "CLICK!", "== The album", "To fly these"].any(
-      mark => block.contains(mark)
-    )
-  )
-  blocks[1..].join(" ").words().list().join(" ")
-}
-
-test "two pilots get the photographs and points that I and the computer would" with scenarios {
-  seed = each(1..=12)
-  with_game(() => {
-    solo = play("--seed {seed}", blind_keys(seed).join("\n"))
-    picks = in_picking_order(maneuvers_of("You", solo), maneuvers_of("Rival", solo))
-    expect picks.size == 48
-
-    var expected = results(solo)
-    for (phrase, named) in [
-      ("You photograph the rival", "Ann photographs Bob"),
-      ("The rival photographs you", "Bob photographs Ann"),
-      ("The rival was in your", "Bob was in Ann's"),
-      ("You were in the rival's", "Ann was in Bob's"),
-      ("You win", "Ann wins"),
-      ("The rival wins", "Bob wins"),
-      ("You", "Ann"),
-      ("Rival", "Bob"),
-      (". To fly", "! To fly"),
-      ("all! To fly", "all. To fly"),
-    ] {
-      expected = expected.replace(phrase, named)
-    }
-
-    expect results(play("--seed {seed} --pilots Ann,Bob", picks.join("\n"))) == expected
-
-    longest = play("--seed {seed} --pilots Alexandria,Maximilian", picks.join("\n"))
-    expect longest.lines().all(line => line.char_count() <= 80)
-    expect results(longest) == expected.replace("Ann", "Alexandria").replace("Bob", "Maximilian")
-  })
-}
-
-test "nothing depends on the first pick until the second, even if that never comes" with scenarios {
-  // Ann picks first in the first pass, and Bob in the second.
-  earlier = "w\n".repeat(each(0, 8))
-  ending = each("", "quit\nw\n")
-  with_game(() => {
-    seen = ["w", "hl", "cr", "dive left"].map(
-      pick => play(
-        "--seed 3 --pilots Ann,Bob",
-        "{earlier}{pick}\nlook w\nlook\nhelp\nhint\nhint\no\nzz\n{ending}",
-      )
-    )
-    expect seen.all(output => output == seen[0])
-    expect maneuvers_of("Ann", seen[0]).size == earlier.count("\n") / 2
-    expect seen[0].contains("You land early.")
-  })
-}
-
-test "a look, help or a mistake asks the same pilot again, and keeps the other's pick"
-    with scenarios {
-  with_game(() => {
-    output = play("--seed 3 --pilots Ann,Bob", "look s\nzz\nhl\nlook w\nhelp\no\nlook\ncr\n")
-    asked = output.lines().filter(line => line.contains("your maneuver?")).map(line => line[..3])
-    expect asked.join(" ") == "Ann Ann Ann Bob Bob Bob Bob Bob Ann"
-    expect (maneuvers_of("Ann", output), maneuvers_of("Bob", output))
-      == (["hard left"], ["climb right"])
-  })
-}
-
-test "a maneuver is refused by the picker's own speed" with scenarios {
-  with_game(() => {
-    // After the first turn, Ann is at speed 1 and Bob at speed 3.
-    output = play("--seed 3 --pilots Ann,Bob", "w\nf\no\nhl\nhl\no\n")
-    expect lines_starting(output, "You can't") == [
-      "You can't fly \"half loop\" now: you're too slow.",
-      "You can't fly \"hard left\" now: you're too fast.",
-    ]
-  })
-}
-
 test "each hint is a fresh draw, and a second run prints the same" with scenarios {
   with_game(() => {
     input = "hint\n".repeat(60) + "quit\n"
@@ -347,24 +220,5 @@ test "on the duel's last turn, hints play for the asker's result" with scenarios
   with_game(() => {
     output = play("--seed {seed} --pilots Ann,Bob", "w\n".repeat(picks) + "hint\n".repeat(50))
     expect hints_in(output) == List.filled(50, hint_start + best)
-  })
-}
-
-test "on the duel's last turn too, no hint or pick depends on a pick that's waiting"
-    with scenarios {
-  seed = each(1..=4)
-  with_game(() => {
-    seen = ["w", "l", "r", "s", "hl", "hr"].filter_map(pick => {
-      output =
-        play("--seed {seed} --pilots Ann,Bob", "w\n".repeat(46) + "{pick}\n" + "hint\n".repeat(20))
-      if output.contains("You can't") { none } else { output }
-    })
-
-    expect seen.size >= 2 and seen.all(output => output == seen[0])
-
-    picks = ["w", "l", "r", "s", "hl", "hr"].map(
-      pick => maneuvers_of("Rival", play("--seed {seed}", "w\n".repeat(23) + "{pick}\nw\n"))
-    )
-    expect picks.all(flown => flown.size == 24 and flown == picks[0])
   })
 }
