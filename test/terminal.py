@@ -18,11 +18,20 @@ PATIENCE = 30
 AT_ONCE = 1.5  # The runtime itself gives up on unread output after 2 seconds.
 
 
+def read_until(source, is_enough):
+    shown = b""
+    while not is_enough(shown):
+        assert select.select([source], [], [], PATIENCE)[0], shown
+        shown += os.read(source, 65536)
+    return shown
+
+
 class Terminal:
     def __init__(self, command, **options):
         self.keys, self.tty = os.openpty()
         self.first_mode = termios.tcgetattr(self.tty)
         self.screen = b""
+        self.is_full = False
         streams = {"stdin": self.tty, "stdout": self.tty, "stderr": self.tty, **options}
         self.process = subprocess.Popen(
             command, start_new_session=True, preexec_fn=self.attach, **streams
@@ -36,10 +45,7 @@ class Terminal:
     def type(self, keys, until):
         """Returns what reaches the screen, which has to come to end with `until`."""
         os.write(self.keys, keys)
-        shown = b""
-        while not shown.endswith(until):
-            assert select.select([self.keys], [], [], PATIENCE)[0], (keys, shown)
-            shown += os.read(self.keys, 65536)
+        shown = read_until(self.keys, lambda shown: shown.endswith(until))
         self.screen += shown
         return shown
 
@@ -54,6 +60,7 @@ class Terminal:
 
     def hold_up_output(self, keys=b"\r" + b"look\r" * 60):
         """Asks for more than a pipe or a terminal holds, and reads none of it."""
+        self.is_full = self.process.stdout is None
         output = self.process.stdout or self.keys
         assert select.select([output], [], [], PATIENCE)[0]
         os.write(self.keys, keys)
@@ -66,9 +73,12 @@ class Terminal:
         else:
             os.kill(pid or self.process.pid, how)
 
-    def expect_restored(self, exit_code):
-        assert self.process.wait(PATIENCE) == exit_code, self.process.returncode
+    def expect_restored(self, *exit_codes, within=PATIENCE, is_quiet=True):
+        """It ends, and leaves the terminal as it found it. If it's quiet, nothing more is shown."""
+        assert self.process.wait(within) in exit_codes, self.process.returncode
         assert termios.tcgetattr(self.tty) == self.first_mode
+        while not is_quiet and select.select([self.keys], [], [], 0.1)[0]:
+            os.read(self.keys, 65536)
         assert self.type(b"ls", b"ls") == b"ls"
 
 
@@ -87,11 +97,7 @@ class Bash(Terminal):
         return int(open("pid").read())
 
     def read_to(self, text):
-        shown = b""
-        while text not in shown:
-            assert select.select([self.keys], [], [], PATIENCE)[0], (text, shown)
-            shown += os.read(self.keys, 65536)
-        return shown
+        return read_until(self.keys, lambda shown: text in shown)
 
     def run(self, line):
         os.write(self.keys, line + b"; echo do''ne\r")
@@ -133,20 +139,13 @@ def test_typing_is_hidden():
     ]
 
 
-def test_typing_is_shown_however_it_ends():
+def test_typing_is_shown_after_ctrl_d():
     game = Terminal(TWO_PILOTS).reach_bob()
     assert b"wingover" not in game.type(b"\x04", b"--seed 3\r\n")
     game.expect_restored(0)
 
-    game = Terminal(TWO_PILOTS).reach_bob()
-    os.write(game.keys, b"har\x03")
-    game.expect_restored(-signal.SIGINT)
 
-    for kind in signal.SIGINT, signal.SIGTERM, signal.SIGHUP:
-        game = Terminal(TWO_PILOTS).reach_bob()
-        game.process.send_signal(kind)
-        game.expect_restored(-kind)
-
+def test_typing_is_shown_after_its_pipe_is_closed():
     game = Terminal(TWO_PILOTS, stdout=subprocess.PIPE)
     eventually(lambda: not game.is_showing_typing())
     game.process.stdout.close()
@@ -178,14 +177,6 @@ def test_ctrl_z_gives_the_terminal_back_until_fg():
     game.expect_restored(0)
 
 
-def test_it_ends_while_a_pipe_holds_up_its_output():
-    for how, kind in (b"\x03", signal.SIGINT), (signal.SIGTERM, signal.SIGTERM):
-        game = Terminal(TWO_PILOTS, stdout=subprocess.PIPE).hold_up_output()
-        game.interrupt(how)
-        game.process.wait(AT_ONCE)
-        game.expect_restored(-kind)
-
-
 def test_every_way_to_end_it_works_whatever_it_is_doing():
     def start(**options):
         return Terminal(TWO_PILOTS, **options)
@@ -199,9 +190,7 @@ def test_every_way_to_end_it_works_whatever_it_is_doing():
         """The pipe is filled from outside, so that it's the album that's held up."""
         reading, writing = os.pipe()
         game = start(stdout=writing)
-        shown = b""
-        while not shown.endswith(WAIT):
-            shown += os.read(reading, 65536)
+        read_until(reading, lambda shown: shown.endswith(WAIT))
         while select.select([], [writing], [], 0)[1]:
             os.write(writing, b"x" * select.PIPE_BUF)
         os.write(game.keys, b"\x04")
@@ -216,7 +205,8 @@ def test_every_way_to_end_it_works_whatever_it_is_doing():
         after_the_input_ends,
     ]
     signals = signal.SIGINT, signal.SIGQUIT, signal.SIGTERM, signal.SIGHUP
-    ways = {b"\x03": signal.SIGINT, b"\x1c": signal.SIGQUIT, **{kind: kind for kind in signals}}
+    keys = {b"\x03": signal.SIGINT, b"har\x03": signal.SIGINT, b"\x1c": signal.SIGQUIT}
+    ways = {**keys, **{kind: kind for kind in signals}}
     for number, reach in enumerate(states):
         for how, kind in ways.items():
             game = reach()
@@ -225,13 +215,20 @@ def test_every_way_to_end_it_works_whatever_it_is_doing():
             # On a busy machine the runtime may exit with 131 before its own SIGQUIT has ended it.
             # A shell reports the two alike.
             endings = (-kind, 131) if kind == signal.SIGQUIT else (-kind,)
-            assert game.process.wait(AT_ONCE) in endings, (number, how, game.process.returncode)
-            assert termios.tcgetattr(game.tty) == game.first_mode, (number, how)
+
+            # When it's sent SIGQUIT, the runtime may print a line about what it was waiting for.
+            is_quiet = not game.is_full and how != signal.SIGQUIT
+            try:
+                game.expect_restored(*endings, within=AT_ONCE, is_quiet=is_quiet)
+            except AssertionError as failure:
+                raise AssertionError(f"in state {number}, after {how}") from failure
 
 
 def test_kill_ends_it_however_it_left_the_foreground():
     stops = b"\x1a", signal.SIGTSTP, signal.SIGSTOP, "&"
-    for stop, continues, kind in itertools.product(stops, (0, 1, 2), (b"TERM", b"HUP")):
+    kills = b"jobs; kill -TERM %1", b"jobs; kill -HUP %1"
+    plain_kill = b"\x1a", 1, b"kill %1"  # Ctrl-Z, bg and kill, with no `jobs` between.
+    for stop, continues, kill in [plain_kill, *itertools.product(stops, (0, 1, 2), kills)]:
         shell = Bash()
         pid = shell.start(TWO_PILOTS, " &" if stop == "&" else "")
         if stop != "&":
@@ -242,7 +239,7 @@ def test_kill_ends_it_however_it_left_the_foreground():
             eventually(lambda: state_of(pid) == "T")
             shell.run(b"bg")
         eventually(lambda: state_of(pid) == "T")
-        shell.run(b"jobs; kill -" + kind + b" %1")
+        shell.run(kill)
         shell.expect_gone(pid)
 
 
@@ -254,17 +251,6 @@ def test_keys_typed_while_output_is_held_up_are_kept():
     game.expect_restored(0)
     piped = subprocess.run(TWO_PILOTS, input=b"\n".join(lines), capture_output=True).stdout
     assert output.replace(WAIT, b"") == piped.replace(b"\n", b"\r\n")
-
-
-def test_kill_ends_it_after_ctrl_z_and_bg():
-    shell = Bash()
-    pid = shell.start(TWO_PILOTS)
-    shell.read_to(WAIT)
-    shell.type(b"\x1a", b"$ ")
-    shell.run(b"bg")
-    eventually(lambda: state_of(pid) == "T")
-    shell.run(b"kill %1")
-    shell.expect_gone(pid)
 
 
 def test_typing_is_shown_against_the_computer():
