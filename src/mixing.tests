@@ -57,26 +57,23 @@ test "small differences beside large ones don't mislead it" {
   expect_near_best([beaten, beaten, [1, 1, -293, 1], [0, -172, 0, 0], beaten])
 }
 
-test "a row that loses to another against every reply has no chance" (cells: [[Payoff; 4]; 5]) {
-  for row, weight in solve_alone(game_of(cells), 200).weights {
-    is_beaten = cells.any(other => [0, 1, 2, 3].all(column => other[column] > cells[row][column]))
-    expect weight == 0 or not is_beaten
-  }
-}
-
 // With so few payoffs, rows often tie against some replies, or against all.
 type Coarse = Int where -1 <= it <= 1
 
-test "a row has no chance if another is never worse and sometimes better" (
-  cells: [[Coarse; 3]; 6],
+test "a row has no chance if another outdoes it, and the same chance as one that's equal" (
+  fine: [[Payoff; 4]; 5],
+  coarse: [[Coarse; 3]; 6],
 ) {
-  weights = solve_alone(game(cells.map(row => row.map(cell => 100 * cell))), 500).weights
-  for row, own in cells {
-    for at, other in cells {
-      if other == own {
-        expect weights[row] == weights[at]
-      } else if [0, 1, 2].all(column => other[column] >= own[column]) {
-        expect weights[row] == 0
+  coarse_game = game(coarse.map(row => row.map(cell => 100 * cell)))
+  for (payoffs, rehearsals) in [(game_of(fine), 200), (coarse_game, 500)] {
+    weights = solve_alone(payoffs, rehearsals).weights
+    for row, own in payoffs.rows {
+      for at, other in payoffs.rows {
+        if other == own {
+          expect weights[row] == weights[at]
+        } else if every column, payoff in own { other[column] >= payoff } {
+          expect weights[row] == 0
+        }
       }
     }
   }
