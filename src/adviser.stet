@@ -15,7 +15,7 @@ pub fn Adviser.new(seed: u64) -> Adviser { Adviser { rng: random.stream(seed, 1)
 // Draws a maneuver for the player's plane, at the ace's own odds.
 pub fn Adviser.hint(edit self, now: Pass, goal: Goal) -> Maneuver uses nothing {
   require not now.is_over()
-  claim now.player.plane.can_fly(result)
+  claim now.first.plane.can_fly(result)
   claim not blunders.is_blunder(now.swapped(), goal, result)
 
   // It's the ace's one pick, with the seats traded.

@@ -11,8 +11,8 @@ test "a hint can be flown, wherever the planes are" (
   now = Pass {
     ..Pass.start(:midday, edit rng),
     turn: min(turn, pass.last_turn),
-    player: Pilot { plane: player },
-    computer: Pilot { plane: rival },
+    first: Pilot { plane: player },
+    second: Pilot { plane: rival },
   }
 
   expect player.options().has(adviser.hint(now, :points))

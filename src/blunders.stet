@@ -1,5 +1,5 @@
 // Says which picks are plainly bad, for the claims that the computer and its hints never make one.
-// The pilot who picks is in the computer's seat.
+// The pilot who picks is in the second seat.
 import ./duel { Goal }
 import ./flight { Maneuver }
 import ./pass { Pass }
@@ -7,19 +7,19 @@ import ./pass { Pass }
 // What a pair of maneuvers comes to for the pilot. For points, that's its lead in this pass. To
 // win, it's 1 for a win, 0 for a draw and -1 for a loss.
 pub spec fn outcome(now: Pass, goal: Goal, own: Maneuver, reply: Maneuver) -> Int {
-  if now.is_over() or not now.computer.plane.can_fly(own) or not now.player.plane.can_fly(reply) {
+  if now.is_over() or not now.second.plane.can_fly(own) or not now.first.plane.can_fly(reply) {
     return 0
   }
 
   next = now.after(reply, own)
-  lead = next.computer.score - next.player.score
+  lead = next.second.score - next.first.score
   :win(earlier_lead) = goal else return lead
   if earlier_lead + lead > 0 { 1 } else if earlier_lead + lead == 0 { 0 } else { -1 }
 }
 
 // `other` does as well as `own` against every reply, and better against some.
 pub spec fn outdoes(now: Pass, goal: Goal, other: Maneuver, own: Maneuver) -> Bool {
-  replies = now.player.plane.options()
+  replies = now.first.plane.options()
   (every reply in replies {
     outcome(now, goal, other, reply) >= outcome(now, goal, own, reply)
   })
@@ -29,17 +29,17 @@ pub spec fn outdoes(now: Pass, goal: Goal, other: Maneuver, own: Maneuver) -> Bo
 }
 
 pub spec fn is_plainly_worse(now: Pass, goal: Goal, own: Maneuver) -> Bool {
-  any other in now.computer.plane.options() { outdoes(now, goal, other, own) }
+  any other in now.second.plane.options() { outdoes(now, goal, other, own) }
 }
 
 spec fn is_sure_win(now: Pass, goal: Goal, own: Maneuver) -> Bool {
   goal is :win(_)
-    and every reply in now.player.plane.options() { outcome(now, goal, own, reply) == 1 }
+    and every reply in now.first.plane.options() { outcome(now, goal, own, reply) == 1 }
 }
 
 pub spec fn risks_sure_win(now: Pass, goal: Goal, own: Maneuver) -> Bool {
   not is_sure_win(now, goal, own)
-    and any other in now.computer.plane.options() { is_sure_win(now, goal, other) }
+    and any other in now.second.plane.options() { is_sure_win(now, goal, other) }
 }
 
 // On a pass's last turn, the pick throws away points, a better result or a sure win.

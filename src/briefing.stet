@@ -60,7 +60,7 @@ pub fn new_pass(at: Int, names: Names?) -> Text {
   sky = if at % 2 == 0 { "A new sky" } else { "The same sky again, with places traded" }
   seat = duel.sunny_seat(at)
   if names is some(both) { return "{sky}. {both.at(seat)} has the sun." }
-  if seat is :player {
+  if seat is :first {
     "{sky}. You have the sun at your back, so go and get the picture."
   } else {
     "{sky}. The rival has the sun, so hide."

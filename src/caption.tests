@@ -7,7 +7,7 @@ const photographer = Plane { east: 0, north: 0, altitude: 3, heading: :north, sp
 
 fn photo_of(subject: Plane, sun: Sun = :midday, from: Plane = photographer) -> Photo {
   rain = Point { east: 0, north: 0, up: 2 }
-  Photo { taker: :player, sun, from, subject, maneuver: :climb, rain }
+  Photo { taker: :first, sun, from, subject, maneuver: :climb, rain }
 }
 
 fn subject_at(east: flight.BoxOffset, north: flight.BoxOffset, altitude: flight.Altitude) -> Plane {

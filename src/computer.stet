@@ -23,35 +23,33 @@ const rough_rehearsals = 20
 // player's.
 fn weigh_pairs(now: Pass, foresight: Size) -> Payoffs {
   require not now.is_over()
-  claim result.rows.size == now.computer.plane.options().size
+  claim result.rows.size == now.second.plane.options().size
   claim if now.turn == pass.last_turn { holds_outcomes(result, now, :points) }
 
   Payoffs {
-    rows: now.computer.plane.options().map(own => weigh_replies(now, own, foresight)),
-    column_count: now.player.plane.options().size,
+    rows: now.second.plane.options().map(own => weigh_replies(now, own, foresight)),
+    column_count: now.first.plane.options().size,
   }
 }
 
 fn weigh_replies(now: Pass, own: Maneuver, foresight: Size) -> List<Int> {
   require not now.is_over()
-  proved require now.computer.plane.can_fly(own)
-  claim result.size == now.player.plane.options().size
+  proved require now.second.plane.can_fly(own)
+  claim result.size == now.first.plane.options().size
   claim if now.turn == pass.last_turn {
-    every column, reply in now.player.plane.options() {
+    every column, reply in now.first.plane.options() {
       result[column] == blunders.outcome(now, :points, own, reply) * one_point
     }
   }
 
-  now.player.plane.options().map(reply => worth(now.after(reply, own), foresight))
+  now.first.plane.options().map(reply => worth(now.after(reply, own), foresight))
 }
 
 // How good the pass looks for the computer.
 fn worth(now: Pass, foresight: Size) -> Int {
-  claim if now.is_over() {
-    result == (now.computer.score - now.player.score) * one_point
-  }
+  claim if now.is_over() { result == (now.second.score - now.first.score) * one_point }
 
-  lead = (now.computer.score - now.player.score) * one_point
+  lead = (now.second.score - now.first.score) * one_point
   if now.is_over() { return lead }
   if foresight == 0 { return lead + sun_advantage(now) }
   mixing.value(weigh_pairs(now, foresight - 1), rough_rehearsals)
@@ -59,7 +57,7 @@ fn worth(now: Pass, foresight: Size) -> Int {
 
 // Being nearer the sun than the player is worth up to half a point, since it leads to photographs.
 fn sun_advantage(now: Pass) -> Int {
-  sight = now.player.plane.place().minus(now.computer.plane.place())
+  sight = now.first.plane.place().minus(now.second.plane.place())
   (5 * sight.dot(now.sky.sun.light())).clamp(-one_point / 2, one_point / 2)
 }
 
@@ -82,11 +80,11 @@ fn weigh_results(points: Payoffs, earlier_lead: Int) -> Payoffs {
 pub fn choose(now: Pass, goal: Goal, skill: Skill, edit rng: random.Rng) -> Maneuver uses nothing {
   require not now.is_over()
   require goal is :points or now.turn == pass.last_turn
-  claim now.computer.plane.can_fly(result)
-  claim result.slowest <= now.computer.plane.speed <= result.fastest
+  claim now.second.plane.can_fly(result)
+  claim result.slowest <= now.second.plane.speed <= result.fastest
 
   // No other maneuver is plainly better, by its own reckoning or by the rules.
-  claim any row, own in now.computer.plane.options() {
+  claim any row, own in now.second.plane.options() {
     own == result and not weigh_pairs(now, skill.foresight).is_beaten(row)
   }
 
@@ -104,7 +102,7 @@ pub fn choose(now: Pass, goal: Goal, skill: Skill, edit rng: random.Rng) -> Mane
   // A maneuver that's beaten on points is beaten or matched on results, so some are unbeaten in
   // both.
   row = mixing.solve(outcomes, points, close_rehearsals).draw(edit rng)
-  choice = now.computer.plane.options()[row]
+  choice = now.second.plane.options()[row]
   prove if now.turn == pass.last_turn { not blunders.is_plainly_worse(now, :points, choice) } by {
     unbeaten_is_sound(now, :points, points, row)
   }
@@ -118,10 +116,10 @@ pub fn choose(now: Pass, goal: Goal, skill: Skill, edit rng: random.Rng) -> Mane
 
 // Each payoff is what its pair of maneuvers comes to by the rules.
 spec fn holds_outcomes(payoffs: Payoffs, now: Pass, goal: Goal) -> Bool {
-  payoffs.rows.size == now.computer.plane.options().size
-    and payoffs.column_count == now.player.plane.options().size
-    and every row, own in now.computer.plane.options() {
-      every column, reply in now.player.plane.options() {
+  payoffs.rows.size == now.second.plane.options().size
+    and payoffs.column_count == now.first.plane.options().size
+    and every row, own in now.second.plane.options() {
+      every column, reply in now.first.plane.options() {
         payoffs.rows[row][column] == blunders.outcome(now, goal, own, reply) * one_point
       }
     }
@@ -130,5 +128,5 @@ spec fn holds_outcomes(payoffs: Payoffs, now: Pass, goal: Goal) -> Bool {
 // In such a table, an unbeaten row is a maneuver that no other outdoes.
 proof fn unbeaten_is_sound(now: Pass, goal: Goal, payoffs: Payoffs, row: Int) {
   require holds_outcomes(payoffs, now, goal) and mixing.is_unbeaten(payoffs, row)
-  claim not blunders.is_plainly_worse(now, goal, now.computer.plane.options()[row])
+  claim not blunders.is_plainly_worse(now, goal, now.second.plane.options()[row])
 }

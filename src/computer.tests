@@ -7,8 +7,8 @@ fn last_chance(computer: Plane, player: Plane) -> Pass {
   Pass {
     turn: pass.last_turn,
     sky: Sky { sun: :midday, wind: :east, showers: [Shower { east: 0, north: 7, radius: 1 }] },
-    player: Pilot { plane: player },
-    computer: Pilot { plane: computer },
+    first: Pilot { plane: player },
+    second: Pilot { plane: computer },
   }
 }
 
@@ -32,11 +32,11 @@ test "it takes the best photograph of a rival that can't dodge" {
 test "it dodges a rival that can't follow, and not always the same way" {
   stuck = Plane { ..cornered, north: -5, heading: :south }
   now = last_chance(northbound, stuck)
-  expect now.after(:wingover, :straight).player.score > 0
+  expect now.after(:wingover, :straight).first.score > 0
 
   dodges = choices(now, each(Skill.all))
   expect dodges.size >= 4
-  for dodge in dodges { expect now.after(:wingover, dodge).player.score == 0 }
+  for dodge in dodges { expect now.after(:wingover, dodge).first.score == 0 }
 }
 
 test "it picks a maneuver that it can fly, wherever the planes are" (
@@ -49,13 +49,13 @@ test "it picks a maneuver that it can fly, wherever the planes are" (
   expect computer.options().has(choose(now, :points, :rookie, edit rng))
 }
 
-fn lead(now: Pass) -> Int { 100 * (now.computer.score - now.player.score) }
+fn lead(now: Pass) -> Int { 100 * (now.second.score - now.first.score) }
 
 // The most that the computer can expect to lead by after the last turn, in hundredths of a point.
 // It's worked out from the player's side, so a poor solver would only make it harder to reach.
 fn best_final_lead(now: Pass) -> Int {
-  own = now.computer.plane.options()
-  rows = now.player.plane.options().map(reply => own.map(each => -lead(now.after(reply, each))))
+  own = now.second.plane.options()
+  rows = now.first.plane.options().map(reply => own.map(each => -lead(now.after(reply, each))))
   -mixing.value(Payoffs { rows, column_count: own.size }, 500)
 }
 
@@ -65,7 +65,7 @@ test "no reply does much better than it should against the computer's actual pic
   now = each(start, start.swapped())
   picks = List.filled_by(300, _ => choose(now, :points, :rookie, edit rng))
   best = best_final_lead(now)
-  for reply in now.player.plane.options() {
+  for reply in now.first.plane.options() {
     average = picks.sum(own => lead(now.after(reply, own))) / picks.size
 
     // Chance alone moves an average of 300 picks by about 0.06 of a point.
@@ -85,8 +85,8 @@ test "whatever the totals, it has a maneuver for the duel's last turn" (
   now = Pass {
     ..Pass.start(:midday, edit rng),
     turn: pass.last_turn,
-    player: Pilot { plane: player },
-    computer: Pilot { plane: computer },
+    first: Pilot { plane: player },
+    second: Pilot { plane: computer },
   }
 
   expect computer.options().has(choose(now, :win(earlier_lead), :rookie, edit rng))
@@ -94,8 +94,8 @@ test "whatever the totals, it has a maneuver for the duel's last turn" (
 
 // The computer's share of the win, in percent.
 fn share(earlier_lead: Int, end: Pass) -> Int {
-  own = earlier_lead + end.computer.score
-  if own > end.player.score { 100 } else if own == end.player.score { 50 } else { 0 }
+  own = earlier_lead + end.second.score
+  if own > end.first.score { 100 } else if own == end.first.score { 50 } else { 0 }
 }
 
 test "on the duel's last turn, no reply gets a much better result than it should" {
@@ -103,12 +103,12 @@ test "on the duel's last turn, no reply gets a much better result than it should
   start = Pass { ..Pass.start(:midday, edit rng), turn: pass.last_turn }
   now = each(start, start.swapped())
   earlier_lead = each(-2..=2)
-  options = now.computer.plane.options()
-  rows = now.player.plane.options()
+  options = now.second.plane.options()
+  rows = now.first.plane.options()
     .map(reply => options.map(own => -share(earlier_lead, now.after(reply, own))))
   best = -mixing.value(Payoffs { rows, column_count: options.size }, 500)
   picks = List.filled_by(300, _ => choose(now, :win(earlier_lead), :rookie, edit rng))
-  for reply in now.player.plane.options() {
+  for reply in now.first.plane.options() {
     // Chance alone moves an average of 300 picks by up to 3 percent.
     expect picks.sum(own => share(earlier_lead, now.after(reply, own))) / picks.size >= best - 9
   }

@@ -6,11 +6,12 @@ import ./grid { Point }
 import ./pass { Framing, Pass, has_the_sun }
 import ./sky { Sky, Sun }
 
-// When two people fly, the second sits in the computer's seat.
-pub type Seat = player | computer
+// The first seat is the lone player's or the first-named pilot's, and the second is the computer's
+// or the other pilot's. That says nothing of who picks first.
+pub type Seat = first | second
 
 pub fn Seat.other(self) -> Seat {
-  if self is :player { :computer } else { :player }
+  if self is :first { :second } else { :first }
 }
 
 // `maneuver` is what the subject was flying, and `rain` is the nearest rain behind it.
@@ -28,26 +29,26 @@ pub fn Photo.framing(self) -> Framing { pass.framing(@from.place(), @subject.pla
 // One pilot's part in a turn: what it flew, where that took it, and what its camera saw.
 pub data Move { maneuver: Maneuver, plane: Plane, shot: Shot }
 
-pub data Turn { player: Move, computer: Move, photo: Photo? }
+pub data Turn { first: Move, second: Move, photo: Photo? }
 
 // What a pair of maneuvers would lead to.
-pub fn foresee(now: Pass, by_player: Maneuver, by_computer: Maneuver) -> Turn {
+pub fn foresee(now: Pass, by_first: Maneuver, by_second: Maneuver) -> Turn {
   require not now.is_over()
-  proved require now.player.plane.can_fly(by_player) and now.computer.plane.can_fly(by_computer)
+  proved require now.first.plane.can_fly(by_first) and now.second.plane.can_fly(by_second)
 
   // There's a photograph just when somebody scores, and it's worth what they scored.
-  claim now.after(by_player, by_computer).player.score
-    == now.player.score + points_for(:player, result.photo)
-  claim now.after(by_player, by_computer).computer.score
-    == now.computer.score + points_for(:computer, result.photo)
+  claim now.after(by_first, by_second).first.score
+    == now.first.score + points_for(:first, result.photo)
+  claim now.after(by_first, by_second).second.score
+    == now.second.score + points_for(:second, result.photo)
 
   // What's reported is what was flown, and what each camera saw under this turn's sky.
-  claim is_move_of(now.sky, now.player.plane, by_player, result.computer.plane, result.player)
-  claim is_move_of(now.sky, now.computer.plane, by_computer, result.player.plane, result.computer)
+  claim is_move_of(now.sky, now.first.plane, by_first, result.second.plane, result.first)
+  claim is_move_of(now.sky, now.second.plane, by_second, result.first.plane, result.second)
   claim if result.photo is some(photo) {
     (own, rival) = match photo.taker {
-      :player => (result.player, result.computer)
-      :computer => (result.computer, result.player)
+      :first => (result.first, result.second)
+      :second => (result.second, result.first)
     }
 
     photo.sun == now.sky.sun
@@ -57,12 +58,12 @@ pub fn foresee(now: Pass, by_player: Maneuver, by_computer: Maneuver) -> Turn {
       and photo.maneuver == rival.maneuver
   }
 
-  next = now.after(by_player, by_computer)
-  player = move(now.sky, by_player, next.player.plane, next.computer.plane)
-  computer = move(now.sky, by_computer, next.computer.plane, next.player.plane)
+  next = now.after(by_first, by_second)
+  first = move(now.sky, by_first, next.first.plane, next.second.plane)
+  second = move(now.sky, by_second, next.second.plane, next.first.plane)
   sun = now.sky.sun
-  photo = develop(:player, sun, player, computer) else develop(:computer, sun, computer, player)
-  Turn { player, computer, photo }
+  photo = develop(:first, sun, first, second) else develop(:second, sun, second, first)
+  Turn { first, second, photo }
 }
 
 spec fn is_move_of(sky: Sky, from: Plane, maneuver: Maneuver, rival: Plane, made: Move) -> Bool {
@@ -98,7 +99,7 @@ pub fn schedule(edit rng: random.Rng) -> List<Pass> {
 
 // The seat that starts the pass at this position on the sun's side.
 pub fn sunny_seat(at: Int) -> Seat {
-  if at % 2 == 0 { :player } else { :computer }
+  if at % 2 == 0 { :first } else { :second }
 }
 
 // What a pilot flies a turn for. To win, its lead from the earlier passes counts too.
@@ -107,25 +108,24 @@ pub type Goal = points | win(earlier_lead: Int)
 // `passes` has those that are over, then the one being flown, and then those to come.
 pub type Duel { pub readonly passes: List<Pass>, pub readonly album: List<Photo> }
   // Every point that a pilot has is for one of its photographs in the album.
-  claim @passes.sum(each => each.player.score) == @album.sum(photo => points_for(:player, photo))
-  claim @passes.sum(each => each.computer.score)
-    == @album.sum(photo => points_for(:computer, photo))
+  claim @passes.sum(each => each.first.score) == @album.sum(photo => points_for(:first, photo))
+  claim @passes.sum(each => each.second.score) == @album.sum(photo => points_for(:second, photo))
 
 pub fn Duel.new(edit rng: random.Rng) -> Duel {
   claim result.passes.size == 6 and result.album.is_empty()
   claim every each in result.passes { each.turn == 1 }
 
-  // Each sun gets a pair of passes. The player has it first, and then the seats are traded.
+  // Each sun gets a pair of passes. The first seat starts with it, and then the seats are traded.
   claim every pair, sun in [Sun.morning, :midday, :evening] {
-    first = result.passes[2 * pair]
-    first.sky.sun == sun
-      and has_the_sun(sun, first.player, first.computer)
-      and result.passes[2 * pair + 1] == first.swapped()
+    opening = result.passes[2 * pair]
+    opening.sky.sun == sun
+      and has_the_sun(sun, opening.first, opening.second)
+      and result.passes[2 * pair + 1] == opening.swapped()
   }
 
   claim every at in 0..6 {
     seen = result.seen_from(at, sunny_seat(at))
-    has_the_sun(seen.sky.sun, seen.player, seen.computer)
+    has_the_sun(seen.sky.sun, seen.first, seen.second)
   }
 
   Duel { passes: schedule(edit rng), album: [] }
@@ -134,15 +134,15 @@ pub fn Duel.new(edit rng: random.Rng) -> Duel {
 // The position of the pass that's being flown, or none if the duel is over.
 pub fn Duel.current(self) -> Int? { @passes.find_where(each => not each.is_over()) }
 
-// The pass as this seat's pilot sees it, in which that pilot is the player.
+// The pass as this seat's pilot sees it, in which that pilot is in the first seat.
 pub fn Duel.seen_from(self, at: Int, seat: Seat) -> Pass {
-  if seat is :player { @passes[at] } else { @passes[at].swapped() }
+  if seat is :first { @passes[at] } else { @passes[at].swapped() }
 }
 
 pub fn Duel.score(self, seat: Seat) -> Int {
   claim result == @album.sum(photo => points_for(seat, photo))
 
-  @passes.sum(each => if seat is :player { each.player.score } else { each.computer.score })
+  @passes.sum(each => if seat is :first { each.first.score } else { each.second.score })
 }
 
 // Only the duel's last turn is flown to win.
@@ -150,30 +150,30 @@ pub fn Duel.goal(self, at: Int, seat: Seat) -> Goal {
   claim (result is :win(_)) == (at == @passes.size - 1 and @passes[at].turn == pass.last_turn)
   claim if result is :win(earlier_lead) {
     seen = @seen_from(at, seat)
-    earlier_lead + seen.player.score - seen.computer.score
+    earlier_lead + seen.first.score - seen.second.score
       == @album.sum(photo => points_for(seat, photo))
         - @album.sum(photo => points_for(seat.other(), photo))
   }
 
   now = @seen_from(at, seat)
   if at != @passes.size - 1 or now.turn != pass.last_turn { return :points }
-  :win((@score(seat) - now.player.score) - (@score(seat.other()) - now.computer.score))
+  :win((@score(seat) - now.first.score) - (@score(seat.other()) - now.second.score))
 }
 
-pub fn Duel.fly(edit self, at: Int, by_player: Maneuver, by_computer: Maneuver) -> Turn {
+pub fn Duel.fly(edit self, at: Int, by_first: Maneuver, by_second: Maneuver) -> Turn {
   proved require @current() == at
-  proved require @passes[at].player.plane.can_fly(by_player)
-  proved require @passes[at].computer.plane.can_fly(by_computer)
-  claim @passes[at] == (old @passes)[at].after(by_player, by_computer)
-  claim result == foresee((old @passes)[at], by_player, by_computer)
+  proved require @passes[at].first.plane.can_fly(by_first)
+  proved require @passes[at].second.plane.can_fly(by_second)
+  claim @passes[at] == (old @passes)[at].after(by_first, by_second)
+  claim result == foresee((old @passes)[at], by_first, by_second)
 
   // The other passes are left alone, and the album only gains this turn's photograph, at its end.
   claim @passes.size == (old @passes).size
   claim every other, each in @passes { other == at or each == (old @passes)[other] }
   claim @album == if result.photo is some(photo) { old @album + [photo] } else { old @album }
 
-  turn = foresee(@passes[at], by_player, by_computer)
-  @passes[at] = @passes[at].after(by_player, by_computer)
+  turn = foresee(@passes[at], by_first, by_second)
+  @passes[at] = @passes[at].after(by_first, by_second)
   if turn.photo is some(photo) { @album.push(photo) }
   turn
 }

@@ -3,7 +3,7 @@ import ./computer { Skill }
 // A pilot with no skill picks at random.
 fn pick(now: Pass, goal: Goal, skill: Skill?, edit rng: random.Rng) -> Maneuver {
   if skill is some(level) { return computer.choose(now, goal, level, edit rng) }
-  rng.choice(now.computer.plane.options()) else panic("there's always an option")
+  rng.choice(now.second.plane.options()) else panic("there's always an option")
 }
 
 fn flown(seed: Int, player: Skill?, rival: Skill?) -> Duel {
@@ -12,9 +12,9 @@ fn flown(seed: Int, player: Skill?, rival: Skill?) -> Duel {
   while duel.current() is some(at) {
     now = duel.passes[at]
     turns += 1
-    expect (duel.goal(at, :player) is :win(_)) == (turns == 24)
-    by_player = pick(now.swapped(), duel.goal(at, :player), player, edit rng)
-    _ = duel.fly(at, by_player, pick(now, duel.goal(at, :computer), rival, edit rng))
+    expect (duel.goal(at, :first) is :win(_)) == (turns == 24)
+    by_first = pick(now.swapped(), duel.goal(at, :first), player, edit rng)
+    _ = duel.fly(at, by_first, pick(now, duel.goal(at, :second), rival, edit rng))
   }
 
   expect turns == 24
@@ -31,7 +31,7 @@ test "the album adds up to the scores" (seed: Int) {
 
 test "the computer beats a pilot who picks at random" {
   duel = flown(each(1..=3), none, :rookie)
-  expect duel.score(:computer) > duel.score(:player)
+  expect duel.score(:second) > duel.score(:first)
 }
 
 test "good pilots still catch each other" {
@@ -41,5 +41,5 @@ test "good pilots still catch each other" {
 test "the ace beats the rookie over a few duels" {
   set_time_limit(120s)
   duels = [1, 2, 3, 4].map(seed => flown(seed, :rookie, :ace))
-  expect duels.sum(duel => duel.score(:computer)) > duels.sum(duel => duel.score(:player))
+  expect duels.sum(duel => duel.score(:second)) > duels.sum(duel => duel.score(:first))
 }

@@ -69,7 +69,7 @@ fn ask(
   edit adviser: Adviser,
   edit pager: Pager,
 ) -> Maneuver? {
-  spec own = if seat is :player { game.passes[at].player } else { game.passes[at].computer }
+  spec own = if seat is :first { game.passes[at].first } else { game.passes[at].second }
   claim if succeeds and result is some(maneuver) { own.plane.can_fly(maneuver) }
 
   // A mistake, a look, a hint or a request for help neither flies a maneuver nor ends the duel.
@@ -118,7 +118,7 @@ fn ask(
   var reply: List<Text> = ["\n{screen.board(game, at, seat, names)}"]
   while pager.show(reply) {
     line = try pager.ask(question(seat, names))
-    order = command.parse(line, now.player.plane) catch mistake {
+    order = command.parse(line, now.first.plane) catch mistake {
       reply = [mistake.advice()]
       continue
     }
@@ -154,34 +154,32 @@ fn play_turn(
   }
 
   claim before computer.choose(_, _, _, _) { ask never returned _ }
-  claim before Duel.fly(by_computer: flown) { computer.choose.calls[0].result == flown }
+  claim before Duel.fly(by_second: flown) { computer.choose.calls[0].result == flown }
 
   // What it flies never throws away points or a win.
-  claim before Duel.fly(by_computer: flown) {
-    not blunders.is_blunder((old game).passes[at], (old game).goal(at, :computer), flown)
+  claim before Duel.fly(by_second: flown) {
+    not blunders.is_blunder((old game).passes[at], (old game).goal(at, :second), flown)
   }
 
   // Both pick for the pass as it stands, and nothing is printed here that could give the pick away.
   claim before computer.choose(seen, goal, level, _) {
     computer.choose called
-      or (seen == (old game).passes[at]
-        and goal == (old game).goal(at, :computer)
-        and level == skill)
+      or (seen == (old game).passes[at] and goal == (old game).goal(at, :second) and level == skill)
   }
 
   claim before ask(shown, position, seat, names, _, _) {
-    shown == old game and position == at and seat == :player and names is none
+    shown == old game and position == at and seat == :first and names is none
   }
 
   claim never uses Console except [ask]
 
   // One turn is flown, with the player's own maneuver, or none at all if the player leaves.
-  claim before Duel.fly(by_player: flown) { last ask returned some(flown) }
+  claim before Duel.fly(by_first: flown) { last ask returned some(flown) }
   claim Duel.fly.calls.size <= 1
   claim if succeeds and result is some(turn) { Duel.fly returned turn } else { game == old game }
 
-  secret = computer.choose(game.passes[at], game.goal(at, :computer), skill, edit rng)
-  maneuver = try ask(game, at, :player, none, edit adviser, edit pager)
+  secret = computer.choose(game.passes[at], game.goal(at, :second), skill, edit rng)
+  maneuver = try ask(game, at, :first, none, edit adviser, edit pager)
   game.fly(at, maneuver, secret)
 }
 
@@ -214,8 +212,8 @@ fn play_shared_turn(
 
   // One turn is flown, with each pilot's own maneuver, or none at all if either leaves.
   claim before Duel.fly(_, _, by_first, by_second) {
-    ask(seat: Seat.player) returned some(by_first)
-      and ask(seat: Seat.computer) returned some(by_second)
+    ask(seat: Seat.first) returned some(by_first)
+      and ask(seat: Seat.second) returned some(by_second)
   }
 
   claim Duel.fly.calls.size <= 1
@@ -224,7 +222,7 @@ fn play_shared_turn(
   leader = duel.sunny_seat(at)
   secret = try ask(game, at, leader, names, edit adviser, edit pager)
   reply = try ask(game, at, leader.other(), names, edit adviser, edit pager)
-  if leader is :player { game.fly(at, secret, reply) } else { game.fly(at, reply, secret) }
+  if leader is :first { game.fly(at, secret, reply) } else { game.fly(at, reply, secret) }
 }
 
 fn is_given(option: Str) -> Bool { Env.args().any(word => word.cut('=').0 == option) }
@@ -268,7 +266,7 @@ fn play_duel(options: Options, take keys: Keyboard) {
   is_over = game.current() is none
   if is_over and has_new_photo and not pager.wait() { pager.stop_waiting() }
   outcome: Text = if is_over {
-    screen.verdict(game.score(:player), game.score(:computer), names)
+    screen.verdict(game.score(:first), game.score(:second), names)
   } else {
     "You land early."
   }

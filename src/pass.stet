@@ -46,22 +46,22 @@ pub fn points(sky: Sky, pilot: Plane, rival: Plane) -> Size {
 pub data Pilot { plane: Plane, score: Size = 0 }
 
 // `turn` and `sky` are for the turn that's about to be flown.
-pub data Pass { turn: TurnNumber, sky: Sky, player: Pilot, computer: Pilot }
-  where player.score + computer.score <= Framing.close_up.points * (turn - 1)
+pub data Pass { turn: TurnNumber, sky: Sky, first: Pilot, second: Pilot }
+  where first.score + second.score <= Framing.close_up.points * (turn - 1)
 
 // The pilot has the sun at its back, and the rival ahead in its ring.
 pub spec fn has_the_sun(sun: Sun, pilot: Pilot, rival: Pilot) -> Bool {
   camera.lies_in_ring(sun, pilot.plane.place(), rival.plane.place())
 }
 
-// Sets up a pass in which the player has the sun's side, and so the better chances.
+// Sets up a pass in which the first seat has the sun's side, and so the better chances.
 pub fn Pass.start(sun: Sun, edit rng: random.Rng) -> Pass {
   claim result.turn == 1 and result.sky.sun == sun
-  claim has_the_sun(sun, result.player, result.computer)
+  claim has_the_sun(sun, result.first, result.second)
 
   sky = Sky.showery(sun, edit rng)
-  player = Pilot { plane: enter(sun, -3, edit rng) }
-  Pass { turn: 1, sky, player, computer: Pilot { plane: enter(sun, 2, edit rng) } }
+  first = Pilot { plane: enter(sun, -3, edit rng) }
+  Pass { turn: 1, sky, first, second: Pilot { plane: enter(sun, 2, edit rng) } }
 }
 
 // A plane enters across the light or away from the sun, so that it can't simply dash to safety.
@@ -71,43 +71,41 @@ fn enter(sun: Sun, downsun: Int, edit rng: random.Rng) -> Plane {
 }
 
 // The same pass, with each pilot in the other's seat.
-pub fn Pass.swapped(self) -> Pass { Pass { ..self, player: @computer, computer: @player } }
+pub fn Pass.swapped(self) -> Pass { Pass { ..self, first: @second, second: @first } }
 
 pub fn Pass.is_over(self) -> Bool { @turn > last_turn }
 
 // Both planes move, then both cameras fire under the sky that the pilots were shown, and only then
 // does the weather move on.
-pub fn Pass.after(self, by_player: Maneuver, by_computer: Maneuver) -> Pass {
+pub fn Pass.after(self, by_first: Maneuver, by_second: Maneuver) -> Pass {
   require not @is_over()
-  proved require @player.plane.can_fly(by_player) and @computer.plane.can_fly(by_computer)
+  proved require @first.plane.can_fly(by_first) and @second.plane.can_fly(by_second)
 
   // Where a plane ends up depends on its own maneuver alone.
-  claim result.player.plane == @player.plane.after(by_player)
-  claim result.computer.plane == @computer.plane.after(by_computer)
+  claim result.first.plane == @first.plane.after(by_first)
+  claim result.second.plane == @second.plane.after(by_second)
 
   // Each photograph is judged from where both planes end up.
-  claim result.player.score
-    == @player.score + points(@sky, result.player.plane, result.computer.plane)
-  claim result.computer.score
-    == @computer.score + points(@sky, result.computer.plane, result.player.plane)
+  claim result.first.score == @first.score + points(@sky, result.first.plane, result.second.plane)
+  claim result.second.score == @second.score + points(@sky, result.second.plane, result.first.plane)
 
   // At most one pilot scores.
-  claim result.player.score == @player.score or result.computer.score == @computer.score
+  claim result.first.score == @first.score or result.second.score == @second.score
   claim result.turn == @turn + 1 and result.sky == @sky.drifted()
 
-  player = @player.plane.after(by_player)
-  computer = @computer.plane.after(by_computer)
+  first = @first.plane.after(by_first)
+  second = @second.plane.after(by_second)
   Pass {
     turn: @turn + 1,
     sky: @sky.drifted(),
-    player: Pilot { plane: player, score: @player.score + points(@sky, player, computer) },
-    computer: Pilot { plane: computer, score: @computer.score + points(@sky, computer, player) },
+    first: Pilot { plane: first, score: @first.score + points(@sky, first, second) },
+    second: Pilot { plane: second, score: @second.score + points(@sky, second, first) },
   }
 }
 
 // Neither seat has an edge: if the pilots trade seats and maneuvers, they trade results.
 pub proof fn seats_are_alike(pass: Pass, one: Maneuver, other: Maneuver) {
   require not pass.is_over()
-  require pass.player.plane.can_fly(one) and pass.computer.plane.can_fly(other)
+  require pass.first.plane.can_fly(one) and pass.second.plane.can_fly(other)
   claim pass.swapped().after(other, one) == pass.after(one, other).swapped()
 }

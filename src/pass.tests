@@ -6,12 +6,12 @@ fn side_by_side(gap: Int) -> Pass {
   Pass {
     turn: 1,
     sky: Sky { sun: :midday, wind: :east, showers: [Shower { east: -1, north: 7, radius: 1 }] },
-    player: Pilot { plane },
-    computer: Pilot { plane: Plane { ..plane, north: gap - 4 } },
+    first: Pilot { plane },
+    second: Pilot { plane: Plane { ..plane, north: gap - 4 } },
   }
 }
 
-fn scores(pass: Pass) -> (Int, Int) { (pass.player.score, pass.computer.score) }
+fn scores(pass: Pass) -> (Int, Int) { (pass.first.score, pass.second.score) }
 
 test "a nearer rival is worth more" {
   (gap, expected) = each((1, 3), (3, 3), (4, 2), (6, 2), (7, 1))
@@ -33,14 +33,17 @@ test "the photograph is taken before the showers drift" {
 
 test "planes that meet in one cell pass without a photograph" {
   next = side_by_side(4).after(:hard_left, :hard_right)
-  expect next.player.plane.place() == next.computer.plane.place()
+  expect next.first.plane.place() == next.second.plane.place()
   expect scores(next) == (0, 0)
 }
 
-test "a pass starts with the rival in the player's ring, and lasts 4 turns" (sun: Sun, seed: Int) {
+test "a pass starts with the second plane in the first's ring, and lasts 4 turns" (
+  sun: Sun,
+  seed: Int,
+) {
   var rng = random.new(seed)
   var pass = Pass.start(sun, edit rng), turns = 0
-  expect camera.is_in_ring(sun, pass.player.plane.place(), pass.computer.plane.place())
+  expect camera.is_in_ring(sun, pass.first.plane.place(), pass.second.plane.place())
   while not pass.is_over() {
     pass = pass.after(:wingover, :wingover)
     turns += 1

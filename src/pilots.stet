@@ -4,7 +4,6 @@ import ./duel { Seat }
 pub type Name = Text
   where 1 <= it.size <= 10 and it.bytes.all(byte => byte is 'A'..='Z' | 'a'..='z')
 
-// The first-named pilot has the player's seat, and the second has the computer's.
 pub data Names { first: Name, second: Name } where not first.equals_no_case_ascii(second)
 
 pub Names is Shown {
@@ -23,16 +22,16 @@ pub Names is FromText {
 }
 
 pub fn Names.at(self, seat: Seat) -> Text {
-  if seat is :player { @first } else { @second }
+  if seat is :first { @first } else { @second }
 }
 
 // There are no names in a duel against the computer.
 pub fn name(seat: Seat, names: Names?) -> Text {
   if names is some(both) { return both.at(seat) }
-  if seat is :player { "You" } else { "Rival" }
+  if seat is :first { "You" } else { "Rival" }
 }
 
 // The name, padded to the longer of the two and one space.
 pub fn label(seat: Seat, names: Names?) -> Text {
-  name(seat, names).pad_end(max(name(:player, names).size, name(:computer, names).size) + 1)
+  name(seat, names).pad_end(max(name(:first, names).size, name(:second, names).size) + 1)
 }

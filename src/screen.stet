@@ -15,8 +15,8 @@ const print_columns = 28
 // The chart with the menu beside it, and the instruments below, all from this seat.
 pub fn board(game: Duel, at: Int, seat: Seat, names: Names?) -> Text {
   spec shown = game.passes[at]
-  spec you = if seat is :player { shown.player.plane } else { shown.computer.plane }
-  spec them = if seat is :player { shown.computer.plane } else { shown.player.plane }
+  spec you = if seat is :first { shown.first.plane } else { shown.second.plane }
+  spec them = if seat is :first { shown.second.plane } else { shown.first.plane }
 
   // The chart is of the sky that this turn's photographs will be judged under.
   claim chart.draw called
@@ -41,15 +41,11 @@ pub fn board(game: Duel, at: Int, seat: Seat, names: Names?) -> Text {
   title = "Pass {at + 1} of {game.passes.size}, turn {now.turn} of {pass.last_turn}"
   weather = "{now.sky.sun.name} sun in the {now.sky.sun.toward().name}"
   lines: List<Text> = ["== {title}: {weather}, rain drifting {now.sky.wind.name} =="]
-    + side_by_side(
-      chart.draw(now.sky, now.player.plane, now.computer.plane),
-      chart_columns,
-      menu(now),
-    )
+    + side_by_side(chart.draw(now.sky, now.first.plane, now.second.plane), chart_columns, menu(now))
     + [
       "{chart.legend}",
-      pilot_line(label(seat, names), now.player.plane, game.score(seat), now.sky),
-      pilot_line(label(seat.other(), names), now.computer.plane, game.score(seat.other()), now.sky),
+      pilot_line(label(seat, names), now.first.plane, game.score(seat), now.sky),
+      pilot_line(label(seat.other(), names), now.second.plane, game.score(seat.other()), now.sky),
     ]
   lines.join("\n")
 }
@@ -80,18 +76,18 @@ fn wrap(text: Str, columns: Int) -> List<Text> {
 // Lists what the player can fly. `snap` and `risk` count the rival's maneuvers against which it
 // would take a photograph, or be photographed.
 fn menu(now: Pass) -> List<Text> {
-  replies = now.computer.plane.options()
+  replies = now.second.plane.options()
   var lines: List<Text> = ["key maneuver      to  alt spd snap risk"]
-  for maneuver in now.player.plane.options() {
-    to = now.player.plane.after(maneuver)
+  for maneuver in now.first.plane.options() {
+    to = now.first.plane.after(maneuver)
     takers = replies.filter_map(reply => duel.foresee(now, maneuver, reply).photo?.taker)
     lines.push(
       maneuver.key.pad_end(4)
         + maneuver.title.pad_end(14)
         + chart.cell_name(to.place()).pad_end(5)
         + "{to.altitude}   {to.speed} "
-        + tally(takers.count(taker => taker == :player))
-        + tally(takers.count(taker => taker == :computer))
+        + tally(takers.count(taker => taker == :first))
+        + tally(takers.count(taker => taker == :second))
     )
   }
 
@@ -104,18 +100,18 @@ fn tally(count: Int) -> Text {
 
 // Shows the ring from where a maneuver would end, and how it fares against each of the rival's.
 pub fn preview(now: Pass, maneuver: Maneuver) -> Text {
-  proved require now.player.plane.can_fly(maneuver)
+  proved require now.first.plane.can_fly(maneuver)
 
   // Only the player's plane is moved. The showers don't drift until after the photographs.
   claim chart.draw called
   claim before chart.draw(sky, player, rival) {
-    sky == now.sky and player == now.player.plane.after(maneuver) and rival == now.computer.plane
+    sky == now.sky and player == now.first.plane.after(maneuver) and rival == now.second.plane
   }
 
   var outcomes: List<Text> = ["if the rival flies  alt  then"]
-  for reply in now.computer.plane.options() {
+  for reply in now.second.plane.options() {
     turn = duel.foresee(now, maneuver, reply)
-    to = turn.computer.plane
+    to = turn.second.plane
     outcomes.push(
       reply.title.pad_end(15)
         + chart.cell_name(to.place()).pad_end(6)
@@ -123,7 +119,7 @@ pub fn preview(now: Pass, maneuver: Maneuver) -> Text {
     )
   }
 
-  drawn = chart.draw(now.sky, now.player.plane.after(maneuver), now.computer.plane)
+  drawn = chart.draw(now.sky, now.first.plane.after(maneuver), now.second.plane)
   lines: List<Text> =
     ["== If you fly \"{maneuver.title}\" =="] + side_by_side(drawn, chart_columns, outcomes)
   lines.join("\n")
@@ -132,7 +128,7 @@ pub fn preview(now: Pass, maneuver: Maneuver) -> Text {
 fn outcome(turn: Turn) -> Text {
   if turn.photo is some(photo) { return "{name(photo.taker, none)} +{photo.framing().points}" }
 
-  if turn.player.shot is :no_rain or turn.computer.shot is :no_rain { "no rain" } else { "-" }
+  if turn.first.shot is :no_rain or turn.second.shot is :no_rain { "no rain" } else { "-" }
 }
 
 pub fn hint(maneuver: Maneuver) -> Text {
@@ -141,14 +137,11 @@ pub fn hint(maneuver: Maneuver) -> Text {
 
 // Reveals both maneuvers, and says what the cameras saw.
 pub fn report(turn: Turn, names: Names?) -> Text {
-  var lines: List<Text> = [
-    flown(:player, turn.player, names),
-    flown(:computer, turn.computer, names),
-  ]
+  var lines: List<Text> = [flown(:first, turn.first, names), flown(:second, turn.second, names)]
   if turn.photo is some(photo) {
     who: Text = if names is some(both) {
       "{both.at(photo.taker)} photographs {both.at(photo.taker.other())}"
-    } else if photo.taker is :player {
+    } else if photo.taker is :first {
       "You photograph the rival"
     } else {
       "The rival photographs you"
@@ -172,15 +165,15 @@ fn flown(seat: Seat, move: duel.Move, names: Names?) -> Text {
 }
 
 fn miss(turn: Turn, names: Names?) -> Text {
-  if turn.player.shot is :no_rain { return dry_miss(:player, names) }
-  if turn.computer.shot is :no_rain { return dry_miss(:computer, names) }
+  if turn.first.shot is :no_rain { return dry_miss(:first, names) }
+  if turn.second.shot is :no_rain { return dry_miss(:second, names) }
   "No photograph. Neither of you was in the other's ring."
 }
 
 fn dry_miss(taker: Seat, names: Names?) -> Text {
   who: Text = if names is some(both) {
     "{both.at(taker.other())} was in {both.at(taker)}'s"
-  } else if taker is :player {
+  } else if taker is :first {
     "The rival was in your"
   } else {
     "You were in the rival's"
@@ -213,7 +206,7 @@ pub fn verdict(yours: Int, theirs: Int, names: Names?) -> Text {
 
   if yours == theirs { return "It's a draw, {yours} all." }
   if names is some(both) {
-    winner = both.at(if yours > theirs { :player } else { :computer })
+    winner = both.at(if yours > theirs { :first } else { :second })
     return "{winner} wins, {max(yours, theirs)} to {min(yours, theirs)}!"
   }
 

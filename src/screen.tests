@@ -7,8 +7,8 @@ import ./sky { Shower, Sky }
 const chase = Pass {
   turn: 1,
   sky: Sky { sun: :midday, wind: :east, showers: [Shower { east: 0, north: 7, radius: 1 }] },
-  player: Pilot { plane: Plane { east: 0, north: -2, altitude: 5, heading: :north, speed: 2 } },
-  computer: Pilot { plane: Plane { east: 0, north: 5, altitude: 5, heading: :north, speed: 3 } },
+  first: Pilot { plane: Plane { east: 0, north: -2, altitude: 5, heading: :north, speed: 2 } },
+  second: Pilot { plane: Plane { east: 0, north: 5, altitude: 5, heading: :north, speed: 3 } },
 }
 
 test "the menu counts the chances and the risks of each maneuver" {
@@ -62,9 +62,9 @@ fn partly_flown(seed: Int, turns: TurnsFlown) -> Duel {
   var game = Duel(edit rng)
   for turn in 0..turns {
     now = game.passes[turn / 4]
-    by_player = rng.choice(now.player.plane.options()) else panic("there's always an option")
-    by_computer = rng.choice(now.computer.plane.options()) else panic("there's always an option")
-    _ = game.fly(turn / 4, by_player, by_computer)
+    by_first = rng.choice(now.first.plane.options()) else panic("there's always an option")
+    by_second = rng.choice(now.second.plane.options()) else panic("there's always an option")
+    _ = game.fly(turn / 4, by_first, by_second)
   }
 
   game
@@ -90,20 +90,20 @@ test "the board shows this turn's chart and the seat's menu" (
   seat: Seat,
 ) {
   game = partly_flown(seed, turns)
-  now = if seat is :player { game.passes[turns / 4] } else { game.passes[turns / 4].swapped() }
+  now = if seat is :first { game.passes[turns / 4] } else { game.passes[turns / 4].swapped() }
   shown = board(game, turns / 4, seat, none)
   expect shown.starts_with("== Pass {turns / 4 + 1} of 6, turn {turns % 4 + 1} of 4: ")
 
   (drawn, side) = chart_and_side(shown)
-  expect drawn == chart_of(now.sky, now.player.plane, now.computer.plane)
+  expect drawn == chart_of(now.sky, now.first.plane, now.second.plane)
 
-  options = now.player.plane.options()
-  replies = now.computer.plane.options()
+  options = now.first.plane.options()
+  replies = now.second.plane.options()
   for index, maneuver in options {
-    to = now.player.plane.after(maneuver)
+    to = now.first.plane.after(maneuver)
     ends = replies.map(reply => now.after(maneuver, reply))
-    snaps = ends.count(end => end.player.score > now.player.score)
-    risks = ends.count(end => end.computer.score > now.computer.score)
+    snaps = ends.count(end => end.first.score > now.first.score)
+    risks = ends.count(end => end.second.score > now.second.score)
     ending = "{chart.cell_name(to.place())} {to.altitude} {to.speed}"
     expect side[1 + index].replace("-", "0").words().list().join(" ")
       == "{maneuver.key} {maneuver.title} {ending} {snaps} {risks}"
@@ -119,26 +119,26 @@ test "a preview shows this turn's rain, and what each reply would score" (
   pick: u8,
 ) {
   now = partly_flown(seed, turns).passes[turns / 4]
-  options = now.player.plane.options()
+  options = now.first.plane.options()
   maneuver = options[Int(pick) % options.size]
   (drawn, side) = chart_and_side(preview(now, maneuver))
-  expect drawn == chart_of(now.sky, now.player.plane.after(maneuver), now.computer.plane)
+  expect drawn == chart_of(now.sky, now.first.plane.after(maneuver), now.second.plane)
 
-  for index, reply in now.computer.plane.options() {
+  for index, reply in now.second.plane.options() {
     end = now.after(maneuver, reply)
-    to = end.computer.plane
+    to = end.second.plane
     row = side[1 + index].words().list().join(" ")
     expect row.starts_with("{reply.title} {chart.cell_name(to.place())} {to.altitude} ")
 
-    won = end.player.score - now.player.score
-    lost = end.computer.score - now.computer.score
+    won = end.first.score - now.first.score
+    lost = end.second.score - now.second.score
     expect row.ends_with("You +{won}") == (won > 0) and row.ends_with("Rival +{lost}") == (lost > 0)
     expect row.contains("+") == (won + lost > 0)
   }
 }
 
 test "two planes over one cell both say whether it's raining there" {
-  rival = chase.computer.plane
+  rival = chase.second.plane
   player = Plane { ..rival, altitude: each(1..=5) }
   wet = Sky { ..chase.sky, showers: [Shower { east: 0, north: 5, radius: 1 }] }
   expect pilot_line("You   ", player, 0, wet).ends_with("score 0   in rain")
@@ -152,7 +152,7 @@ test "the board fits a terminal of 80 by 24" (seed: Int) {
   var rng = random.new(seed)
   game = Duel(edit rng)
   for at in 0..game.passes.size {
-    lines = board(game, at, :player, none).lines().map(line => line.char_count())
+    lines = board(game, at, :first, none).lines().map(line => line.char_count())
     expect lines.size <= 23 and lines.all(width => width <= 80)
   }
 }
@@ -191,11 +191,11 @@ test "names only change the two lines under the chart, and the picker's is first
   expect named.lines()[..20] == board(game, turns / 4, seat, none).lines()[..20]
   expect named.lines().all(line => line.char_count() <= 80)
 
-  solo = board(game, turns / 4, :player, none)
+  solo = board(game, turns / 4, :first, none)
   first = solo.lines()[20].replace("You   ", "Alexandria ")
   second = solo.lines()[21].replace("Rival ", "Maximilian ")
   expect named.lines()[20..].join("\n")
-    == if seat is :player { "{first}\n{second}" } else { "{second}\n{first}" }
+    == if seat is :first { "{first}\n{second}" } else { "{second}\n{first}" }
 }
 
 test "a report names both pilots, and gives the first-named one's maneuver first" {
