@@ -4,7 +4,7 @@ import ./blunders
 import ./computer
 import ./duel { Goal }
 import ./flight { Maneuver }
-import ./pass { Pass }
+import ./seats { View }
 
 // Hints have their own luck. If they shared the duel's, asking for one would change the computer's
 // later picks, and a copy of it could give those picks away.
@@ -12,17 +12,17 @@ pub type Adviser { rng: random.Rng }
 
 pub fn Adviser.new(seed: u64) -> Adviser { Adviser { rng: random.stream(seed, 1) } }
 
-// Draws a maneuver for the player's plane, at the ace's own odds.
-pub fn Adviser.hint(edit self, now: Pass, goal: Goal) -> Maneuver uses nothing {
-  require not now.is_over()
-  claim now.first.plane.can_fly(result)
-  claim not blunders.is_blunder(now.swapped(), goal, result)
+// Draws a maneuver for the pilot's own plane, at the ace's own odds.
+pub fn Adviser.hint(edit self, now: View, goal: Goal) -> Maneuver uses nothing {
+  require not now.pass.is_over()
+  claim now.own().plane.can_fly(result)
+  claim not blunders.is_blunder(now, goal, result)
 
-  // It's the ace's one pick, with the seats traded.
+  // It's the ace's one pick, from the pilot's own view.
   claim computer.choose.calls.size == 1 and computer.choose returned result
   claim before computer.choose(seen, aim, level, _) {
-    seen == now.swapped() and aim == goal and level == :ace
+    seen == now and aim == goal and level == :ace
   }
 
-  computer.choose(now.swapped(), goal, :ace, edit @rng)
+  computer.choose(now, goal, :ace, edit @rng)
 }

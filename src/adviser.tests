@@ -1,9 +1,11 @@
 import ./flight { Plane }
-import ./pass { Pilot, TurnNumber }
+import ./pass { Pass, Pilot, TurnNumber }
+import ./seats { Seat }
 
 test "a hint can be flown, wherever the planes are" (
-  player: Plane,
-  rival: Plane,
+  first: Plane,
+  second: Plane,
+  seat: Seat,
   turn: TurnNumber,
   seed: u64,
 ) {
@@ -11,19 +13,22 @@ test "a hint can be flown, wherever the planes are" (
   now = Pass {
     ..Pass.start(:midday, edit rng),
     turn: min(turn, pass.last_turn),
-    first: Pilot { plane: player },
-    second: Pilot { plane: rival },
+    first: Pilot { plane: first },
+    second: Pilot { plane: second },
   }
 
-  expect player.options().has(adviser.hint(now, :points))
+  asker = if seat is :first { first } else { second }
+  expect asker.options().has(adviser.hint(View { pass: now, seat }, :points))
 }
 
 test "hints are the picks that the ace would make in my place, one fresh draw after another" {
   var rng = random.new(8), adviser = Adviser(8)
-  aces_pass = Pass.start(:morning, edit rng).swapped()
+  start = Pass.start(:morning, edit rng)
+  mine = View { pass: start, seat: :first }
+  aces = View { pass: start.swapped(), seat: :second }
   var same_luck = copy adviser.rng
-  picks = List.filled_by(20, _ => computer.choose(aces_pass, :points, :ace, edit same_luck))
-  expect List.filled_by(20, _ => adviser.hint(aces_pass.swapped(), :points)) == picks
+  picks = List.filled_by(20, _ => computer.choose(aces, :points, :ace, edit same_luck))
+  expect List.filled_by(20, _ => adviser.hint(mine, :points)) == picks
   expect Set.of(picks).size > 1
 }
 

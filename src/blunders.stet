@@ -1,25 +1,27 @@
 // Says which picks are plainly bad, for the claims that the computer and its hints never make one.
-// The pilot who picks is in the second seat.
 import ./duel { Goal }
 import ./flight { Maneuver }
-import ./pass { Pass }
+import ./pass
+import ./seats { View }
 
 // What a pair of maneuvers comes to for the pilot. For points, that's its lead in this pass. To
 // win, it's 1 for a win, 0 for a draw and -1 for a loss.
-pub spec fn outcome(now: Pass, goal: Goal, own: Maneuver, reply: Maneuver) -> Int {
-  if now.is_over() or not now.second.plane.can_fly(own) or not now.first.plane.can_fly(reply) {
+pub spec fn outcome(now: View, goal: Goal, own: Maneuver, reply: Maneuver) -> Int {
+  if now.pass.is_over()
+      or not now.own().plane.can_fly(own)
+      or not now.rival().plane.can_fly(reply) {
     return 0
   }
 
-  next = now.after(reply, own)
-  lead = next.second.score - next.first.score
+  next = now.after(own, reply)
+  lead = next.own().score - next.rival().score
   :win(earlier_lead) = goal else return lead
   if earlier_lead + lead > 0 { 1 } else if earlier_lead + lead == 0 { 0 } else { -1 }
 }
 
 // `other` does as well as `own` against every reply, and better against some.
-pub spec fn outdoes(now: Pass, goal: Goal, other: Maneuver, own: Maneuver) -> Bool {
-  replies = now.first.plane.options()
+pub spec fn outdoes(now: View, goal: Goal, other: Maneuver, own: Maneuver) -> Bool {
+  replies = now.rival().plane.options()
   (every reply in replies {
     outcome(now, goal, other, reply) >= outcome(now, goal, own, reply)
   })
@@ -28,23 +30,23 @@ pub spec fn outdoes(now: Pass, goal: Goal, other: Maneuver, own: Maneuver) -> Bo
     }
 }
 
-pub spec fn is_plainly_worse(now: Pass, goal: Goal, own: Maneuver) -> Bool {
-  any other in now.second.plane.options() { outdoes(now, goal, other, own) }
+pub spec fn is_plainly_worse(now: View, goal: Goal, own: Maneuver) -> Bool {
+  any other in now.own().plane.options() { outdoes(now, goal, other, own) }
 }
 
-spec fn is_sure_win(now: Pass, goal: Goal, own: Maneuver) -> Bool {
+spec fn is_sure_win(now: View, goal: Goal, own: Maneuver) -> Bool {
   goal is :win(_)
-    and every reply in now.first.plane.options() { outcome(now, goal, own, reply) == 1 }
+    and every reply in now.rival().plane.options() { outcome(now, goal, own, reply) == 1 }
 }
 
-pub spec fn risks_sure_win(now: Pass, goal: Goal, own: Maneuver) -> Bool {
+pub spec fn risks_sure_win(now: View, goal: Goal, own: Maneuver) -> Bool {
   not is_sure_win(now, goal, own)
-    and any other in now.second.plane.options() { is_sure_win(now, goal, other) }
+    and any other in now.own().plane.options() { is_sure_win(now, goal, other) }
 }
 
 // On a pass's last turn, the pick throws away points, a better result or a sure win.
-pub spec fn is_blunder(now: Pass, goal: Goal, own: Maneuver) -> Bool {
-  now.turn == pass.last_turn
+pub spec fn is_blunder(now: View, goal: Goal, own: Maneuver) -> Bool {
+  now.pass.turn == pass.last_turn
     and (is_plainly_worse(now, :points, own)
       or is_plainly_worse(now, goal, own)
       or risks_sure_win(now, goal, own))

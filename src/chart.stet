@@ -16,7 +16,7 @@ pub const legend = "Y you   R rival   ☼ sun   ░ rain   o your ring   * your 
 
 // Each cell is two characters wide, so that the chart is about square. The ring is drawn where it
 // crosses the rival's altitude.
-pub fn draw(sky: Sky, player: Plane, rival: Plane) -> List<Text> {
+pub fn draw(sky: Sky, own: Plane, rival: Plane) -> List<Text> {
   var heading = "   "
   for east in -chart_reach..=chart_reach { heading.add("{column_name(east)} ") }
 
@@ -24,7 +24,7 @@ pub fn draw(sky: Sky, player: Plane, rival: Plane) -> List<Text> {
   for north in reverse -chart_reach..chart_reach + 1 {
     var line = "{row_name(north)}".pad_start(2) + " "
     for east in -chart_reach..=chart_reach {
-      line.add(cell(sky, player, rival, Point { east, north, up: rival.altitude }))
+      line.add(cell(sky, own, rival, Point { east, north, up: rival.altitude }))
     }
 
     lines.push(line)
@@ -42,30 +42,29 @@ spec fn is_suns_cell(sun: Sun, at: Point) -> Bool {
   3 * at.east == -8 * sun.light().east and 3 * at.north == -8 * sun.light().north
 }
 
-fn cell(sky: Sky, player: Plane, rival: Plane, at: Point) -> Text {
+fn cell(sky: Sky, own: Plane, rival: Plane, at: Point) -> Text {
   proved require at.up == rival.altitude
-  spec is_open = not is_over(player, at) and not is_over(rival, at)
+  spec is_open = not is_over(own, at) and not is_over(rival, at)
   spec is_in_box = is_open and flight.is_in_box(at.east, at.north)
 
   // Each mark is drawn just where the legend says that it is.
-  claim result.starts_with("Y") == is_over(player, at)
+  claim result.starts_with("Y") == is_over(own, at)
   claim (result.starts_with("R") or result == "YR") == is_over(rival, at)
   claim result.starts_with("☼") == is_suns_cell(sky.sun, at)
   claim result.ends_with("░") == (is_open and sky.is_raining(at))
-  claim result.starts_with("o") == (is_in_box and camera.shoot(sky, player.place(), at) is :no_rain)
-  claim result.starts_with("*")
-    == (is_in_box and camera.shoot(sky, player.place(), at) is :framed(_))
+  claim result.starts_with("o") == (is_in_box and camera.shoot(sky, own.place(), at) is :no_rain)
+  claim result.starts_with("*") == (is_in_box and camera.shoot(sky, own.place(), at) is :framed(_))
 
-  has_player = player.east == at.east and player.north == at.north
+  has_own = own.east == at.east and own.north == at.north
   has_rival = rival.place() == at
-  if has_player and has_rival { return "YR" }
-  if has_player { return "Y{player.heading.arrow}" }
+  if has_own and has_rival { return "YR" }
+  if has_own { return "Y{own.heading.arrow}" }
   if has_rival { return "R{rival.heading.arrow}" }
 
   weather = if sky.is_raining(at) { "░" } else { " " }
   if (at.east, at.north) == sky.sun.toward().cell(chart_reach, 0) { return "☼{weather}" }
   if not flight.is_in_box(at.east, at.north) { return weather.repeat(2) }
-  match camera.shoot(sky, player.place(), at) {
+  match camera.shoot(sky, own.place(), at) {
     :framed(_) => "*{weather}"
     :no_rain => "o{weather}"
     :outside_ring => "·{weather}"

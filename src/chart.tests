@@ -1,11 +1,11 @@
 import ./sky { Shower }
 
-const player = Plane { east: 0, north: -3, altitude: 3, heading: :northeast, speed: 2 }
+const own = Plane { east: 0, north: -3, altitude: 3, heading: :northeast, speed: 2 }
 const rival = Plane { east: 1, north: 2, altitude: 3, heading: :west, speed: 1 }
 
 test "the chart shows the planes, the sun, the rain and the ring" {
   sky = Sky { sun: :midday, wind: :east, showers: [Shower { east: -3, north: 6, radius: 2 }] }
-  expect draw(sky, player, rival).map(line => "{line.trim_end()}").join("\n") == """
+  expect draw(sky, own, rival).map(line => "{line.trim_end()}").join("\n") == """
        A B C D E F G H I J K L M N O P Q
      1         ░░░░░░
      2       ░░░░░░░░░░
@@ -50,7 +50,7 @@ test "the chart agrees with the camera and the rain in every open cell" (
 test "the sun is drawn once: east in the morning, south at midday and west in the evening" {
   (sun, row, column): (Sun, Int, Char) =
     each((:morning, 9, 'Q'), (:midday, 17, 'I'), (:evening, 9, 'A'))
-  lines = draw(Sky { sun, wind: :east, showers: [] }, player, rival)
+  lines = draw(Sky { sun, wind: :east, showers: [] }, own, rival)
   expect lines.join("").count("☼") == 1
   expect lines[row].char_list().find('☼') == lines[0].char_list().find(column)
 }
@@ -62,11 +62,11 @@ test "the legend names the marks that are drawn" {
 
 test "planes that share a cell are both shown" {
   sky = Sky { sun: :midday, wind: :east, showers: [] }
-  expect draw(sky, player, Plane { ..player, altitude: 5 })[12].contains("YR")
+  expect draw(sky, own, Plane { ..own, altitude: 5 })[12].contains("YR")
 }
 
 test "the readout gives the cell, heading, speed and altitude" {
-  expect readout("You   ", player) == "You   I12  heading NE  speed 2   altitude 3 ███··"
+  expect readout("You   ", own) == "You   I12  heading NE  speed 2   altitude 3 ███··"
   expect cell_name(Point { east: -8, north: 8, up: 0 }) == "A1"
   expect cell_name(Point { east: 8, north: -8, up: 0 }) == "Q17"
 }

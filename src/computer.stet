@@ -1,10 +1,11 @@
-// The computer's pilot. It's given the pass as both pilots see it and its goal, and nothing else.
+// The computer's pilot. It's given a view of the pass and a goal, and nothing else.
 import random
 import ./blunders
 import ./duel { Goal }
-import ./pass { Pass }
 import ./flight { Maneuver }
 import ./mixing { Payoffs }
+import ./pass
+import ./seats { View }
 
 // `foresight` is how many turns it looks past the one that it's choosing for.
 pub table Skill | foresight: Size {
@@ -19,46 +20,46 @@ const one_point = 100
 const close_rehearsals = 500
 const rough_rehearsals = 20
 
-// Weighs every pair of maneuvers. The rows are the computer's options, and the columns the
-// player's.
-fn weigh_pairs(now: Pass, foresight: Size) -> Payoffs {
-  require not now.is_over()
-  claim result.rows.size == now.second.plane.options().size
-  claim if now.turn == pass.last_turn { holds_outcomes(result, now, :points) }
+// Weighs every pair of maneuvers. The rows are the pilot's own options, and the columns its
+// rival's.
+fn weigh_pairs(now: View, foresight: Size) -> Payoffs {
+  require not now.pass.is_over()
+  claim result.rows.size == now.own().plane.options().size
+  claim if now.pass.turn == pass.last_turn { holds_outcomes(result, now, :points) }
 
   Payoffs {
-    rows: now.second.plane.options().map(own => weigh_replies(now, own, foresight)),
-    column_count: now.first.plane.options().size,
+    rows: now.own().plane.options().map(own => weigh_replies(now, own, foresight)),
+    column_count: now.rival().plane.options().size,
   }
 }
 
-fn weigh_replies(now: Pass, own: Maneuver, foresight: Size) -> List<Int> {
-  require not now.is_over()
-  proved require now.second.plane.can_fly(own)
-  claim result.size == now.first.plane.options().size
-  claim if now.turn == pass.last_turn {
-    every column, reply in now.first.plane.options() {
+fn weigh_replies(now: View, own: Maneuver, foresight: Size) -> List<Int> {
+  require not now.pass.is_over()
+  proved require now.own().plane.can_fly(own)
+  claim result.size == now.rival().plane.options().size
+  claim if now.pass.turn == pass.last_turn {
+    every column, reply in now.rival().plane.options() {
       result[column] == blunders.outcome(now, :points, own, reply) * one_point
     }
   }
 
-  now.first.plane.options().map(reply => worth(now.after(reply, own), foresight))
+  now.rival().plane.options().map(reply => worth(now.after(own, reply), foresight))
 }
 
-// How good the pass looks for the computer.
-fn worth(now: Pass, foresight: Size) -> Int {
-  claim if now.is_over() { result == (now.second.score - now.first.score) * one_point }
+// How good the pass looks for the pilot.
+fn worth(now: View, foresight: Size) -> Int {
+  claim if now.pass.is_over() { result == (now.own().score - now.rival().score) * one_point }
 
-  lead = (now.second.score - now.first.score) * one_point
-  if now.is_over() { return lead }
+  lead = now.lead() * one_point
+  if now.pass.is_over() { return lead }
   if foresight == 0 { return lead + sun_advantage(now) }
   mixing.value(weigh_pairs(now, foresight - 1), rough_rehearsals)
 }
 
-// Being nearer the sun than the player is worth up to half a point, since it leads to photographs.
-fn sun_advantage(now: Pass) -> Int {
-  sight = now.first.plane.place().minus(now.second.plane.place())
-  (5 * sight.dot(now.sky.sun.light())).clamp(-one_point / 2, one_point / 2)
+// Being nearer the sun than the rival is worth up to half a point, since it leads to photographs.
+fn sun_advantage(now: View) -> Int {
+  sight = now.rival().plane.place().minus(now.own().plane.place())
+  (5 * sight.dot(now.pass.sky.sun.light())).clamp(-one_point / 2, one_point / 2)
 }
 
 // Turns the payoffs of the duel's last turn into wins, draws and losses. A draw is halfway between.
@@ -77,14 +78,14 @@ fn weigh_results(points: Payoffs, earlier_lead: Int) -> Payoffs {
   }
 }
 
-pub fn choose(now: Pass, goal: Goal, skill: Skill, edit rng: random.Rng) -> Maneuver uses nothing {
-  require not now.is_over()
-  require goal is :points or now.turn == pass.last_turn
-  claim now.second.plane.can_fly(result)
-  claim result.slowest <= now.second.plane.speed <= result.fastest
+pub fn choose(now: View, goal: Goal, skill: Skill, edit rng: random.Rng) -> Maneuver uses nothing {
+  require not now.pass.is_over()
+  require goal is :points or now.pass.turn == pass.last_turn
+  claim now.own().plane.can_fly(result)
+  claim result.slowest <= now.own().plane.speed <= result.fastest
 
   // No other maneuver is plainly better, by its own reckoning or by the rules.
-  claim any row, own in now.second.plane.options() {
+  claim any row, own in now.own().plane.options() {
     own == result and not weigh_pairs(now, skill.foresight).is_beaten(row)
   }
 
@@ -97,17 +98,19 @@ pub fn choose(now: Pass, goal: Goal, skill: Skill, edit rng: random.Rng) -> Mane
     copy points
   }
 
-  prove if now.turn == pass.last_turn { holds_outcomes(outcomes, now, goal) }
+  prove if now.pass.turn == pass.last_turn { holds_outcomes(outcomes, now, goal) }
 
   // A maneuver that's beaten on points is beaten or matched on results, so some are unbeaten in
   // both.
   row = mixing.solve(outcomes, points, close_rehearsals).draw(edit rng)
-  choice = now.second.plane.options()[row]
-  prove if now.turn == pass.last_turn { not blunders.is_plainly_worse(now, :points, choice) } by {
+  choice = now.own().plane.options()[row]
+  prove if now.pass.turn == pass.last_turn {
+    not blunders.is_plainly_worse(now, :points, choice)
+  } by {
     unbeaten_is_sound(now, :points, points, row)
   }
 
-  prove if now.turn == pass.last_turn { not blunders.is_plainly_worse(now, goal, choice) } by {
+  prove if now.pass.turn == pass.last_turn { not blunders.is_plainly_worse(now, goal, choice) } by {
     unbeaten_is_sound(now, goal, outcomes, row)
   }
 
@@ -115,18 +118,18 @@ pub fn choose(now: Pass, goal: Goal, skill: Skill, edit rng: random.Rng) -> Mane
 }
 
 // Each payoff is what its pair of maneuvers comes to by the rules.
-spec fn holds_outcomes(payoffs: Payoffs, now: Pass, goal: Goal) -> Bool {
-  payoffs.rows.size == now.second.plane.options().size
-    and payoffs.column_count == now.first.plane.options().size
-    and every row, own in now.second.plane.options() {
-      every column, reply in now.first.plane.options() {
+spec fn holds_outcomes(payoffs: Payoffs, now: View, goal: Goal) -> Bool {
+  payoffs.rows.size == now.own().plane.options().size
+    and payoffs.column_count == now.rival().plane.options().size
+    and every row, own in now.own().plane.options() {
+      every column, reply in now.rival().plane.options() {
         payoffs.rows[row][column] == blunders.outcome(now, goal, own, reply) * one_point
       }
     }
 }
 
 // In such a table, an unbeaten row is a maneuver that no other outdoes.
-proof fn unbeaten_is_sound(now: Pass, goal: Goal, payoffs: Payoffs, row: Int) {
+proof fn unbeaten_is_sound(now: View, goal: Goal, payoffs: Payoffs, row: Int) {
   require holds_outcomes(payoffs, now, goal) and mixing.is_unbeaten(payoffs, row)
-  claim not blunders.is_plainly_worse(now, goal, now.second.plane.options()[row])
+  claim not blunders.is_plainly_worse(now, goal, now.own().plane.options()[row])
 }

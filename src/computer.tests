@@ -1,6 +1,9 @@
-import ./pass { Pilot }
+import ./pass { Pass, Pilot }
 import ./flight { Plane }
 import ./sky { Shower, Sky }
+
+// In these tests the computer has the second seat, and the player has the first.
+fn computers_view(now: Pass) -> View { View { pass: now, seat: :second } }
 
 // It's the last turn. The sun is in the south, and there's one small shower in the north.
 fn last_chance(computer: Plane, player: Plane) -> Pass {
@@ -14,7 +17,10 @@ fn last_chance(computer: Plane, player: Plane) -> Pass {
 
 fn choices(now: Pass, skill: Skill) -> List<Maneuver> {
   var rng = random.new(1), seen = List<Maneuver>()
-  for _ in 0..30 { seen.push_unique(choose(now, :points, skill, edit rng)) }
+  for _ in 0..30 {
+    seen.push_unique(choose(computers_view(now), :points, skill, edit rng))
+  }
+
   seen
 }
 
@@ -46,7 +52,7 @@ test "it picks a maneuver that it can fly, wherever the planes are" (
 ) {
   var rng = random.new(seed)
   now = Pass { ..last_chance(computer, player), turn: 1 }
-  expect computer.options().has(choose(now, :points, :rookie, edit rng))
+  expect computer.options().has(choose(computers_view(now), :points, :rookie, edit rng))
 }
 
 fn lead(now: Pass) -> Int { 100 * (now.second.score - now.first.score) }
@@ -63,7 +69,7 @@ test "no reply does much better than it should against the computer's actual pic
   var rng = random.new(each(1..=3))
   start = Pass { ..Pass.start(:midday, edit rng), turn: pass.last_turn }
   now = each(start, start.swapped())
-  picks = List.filled_by(300, _ => choose(now, :points, :rookie, edit rng))
+  picks = List.filled_by(300, _ => choose(computers_view(now), :points, :rookie, edit rng))
   best = best_final_lead(now)
   for reply in now.first.plane.options() {
     average = picks.sum(own => lead(now.after(reply, own))) / picks.size
@@ -89,7 +95,7 @@ test "whatever the totals, it has a maneuver for the duel's last turn" (
     second: Pilot { plane: computer },
   }
 
-  expect computer.options().has(choose(now, :win(earlier_lead), :rookie, edit rng))
+  expect computer.options().has(choose(computers_view(now), :win(earlier_lead), :rookie, edit rng))
 }
 
 // The computer's share of the win, in percent.
@@ -107,7 +113,8 @@ test "on the duel's last turn, no reply gets a much better result than it should
   rows = now.first.plane.options()
     .map(reply => options.map(own => -share(earlier_lead, now.after(reply, own))))
   best = -mixing.value(Payoffs { rows, column_count: options.size }, 500)
-  picks = List.filled_by(300, _ => choose(now, :win(earlier_lead), :rookie, edit rng))
+  picks =
+    List.filled_by(300, _ => choose(computers_view(now), :win(earlier_lead), :rookie, edit rng))
   for reply in now.first.plane.options() {
     // Chance alone moves an average of 300 picks by up to 3 percent.
     expect picks.sum(own => share(earlier_lead, now.after(reply, own))) / picks.size >= best - 9
@@ -123,8 +130,8 @@ test "once the result is settled, it plays just as it would for points" (
   start = Pass { ..Pass.start(:midday, edit rng), turn: pass.last_turn }
   now = if has_sun { start.swapped() } else { start }
   var same_luck = copy rng
-  expect choose(now, :win(if is_winning { 4 } else { -4 }), :rookie, edit rng)
-    == choose(now, :points, :rookie, edit same_luck)
+  expect choose(computers_view(now), :win(if is_winning { 4 } else { -4 }), :rookie, edit rng)
+    == choose(computers_view(now), :points, :rookie, edit same_luck)
 }
 
 // The player can only wing over, and after that there's one more turn.
@@ -153,5 +160,6 @@ test "the ace's pick is close to the best over two turns, wherever it is" (
   now = two_turns_left(computer)
   best = computer.options().map(own => best_final_lead(now.after(:wingover, own))).max()
     else panic("there's always an option")
-  expect best_final_lead(now.after(:wingover, choose(now, :points, :ace, edit rng))) >= best - 5
+  expect best_final_lead(now.after(:wingover, choose(computers_view(now), :points, :ace, edit rng)))
+    >= best - 5
 }

@@ -4,15 +4,8 @@ import ./camera { Shot }
 import ./flight { Maneuver, Plane }
 import ./grid { Point }
 import ./pass { Framing, Pass, has_the_sun }
+import ./seats { Seat, View }
 import ./sky { Sky, Sun }
-
-// The first seat is the lone player's or the first-named pilot's, and the second is the computer's
-// or the other pilot's. That says nothing of who picks first.
-pub type Seat = first | second
-
-pub fn Seat.other(self) -> Seat {
-  if self is :first { :second } else { :first }
-}
 
 // `maneuver` is what the subject was flying, and `rain` is the nearest rain behind it.
 pub data Photo {
@@ -30,6 +23,10 @@ pub fn Photo.framing(self) -> Framing { pass.framing(@from.place(), @subject.pla
 pub data Move { maneuver: Maneuver, plane: Plane, shot: Shot }
 
 pub data Turn { first: Move, second: Move, photo: Photo? }
+
+pub fn Turn.move_of(self, seat: Seat) -> Move {
+  if seat is :first { @first } else { @second }
+}
 
 // What a pair of maneuvers would lead to.
 pub fn foresee(now: Pass, by_first: Maneuver, by_second: Maneuver) -> Turn {
@@ -125,7 +122,7 @@ pub fn Duel.new(edit rng: random.Rng) -> Duel {
 
   claim every at in 0..6 {
     seen = result.seen_from(at, sunny_seat(at))
-    has_the_sun(seen.sky.sun, seen.first, seen.second)
+    has_the_sun(seen.pass.sky.sun, seen.own(), seen.rival())
   }
 
   Duel { passes: schedule(edit rng), album: [] }
@@ -134,10 +131,7 @@ pub fn Duel.new(edit rng: random.Rng) -> Duel {
 // The position of the pass that's being flown, or none if the duel is over.
 pub fn Duel.current(self) -> Int? { @passes.find_where(each => not each.is_over()) }
 
-// The pass as this seat's pilot sees it, in which that pilot is in the first seat.
-pub fn Duel.seen_from(self, at: Int, seat: Seat) -> Pass {
-  if seat is :first { @passes[at] } else { @passes[at].swapped() }
-}
+pub fn Duel.seen_from(self, at: Int, seat: Seat) -> View { View { pass: @passes[at], seat } }
 
 pub fn Duel.score(self, seat: Seat) -> Int {
   claim result == @album.sum(photo => points_for(seat, photo))
@@ -150,14 +144,14 @@ pub fn Duel.goal(self, at: Int, seat: Seat) -> Goal {
   claim (result is :win(_)) == (at == @passes.size - 1 and @passes[at].turn == pass.last_turn)
   claim if result is :win(earlier_lead) {
     seen = @seen_from(at, seat)
-    earlier_lead + seen.first.score - seen.second.score
+    earlier_lead + seen.own().score - seen.rival().score
       == @album.sum(photo => points_for(seat, photo))
         - @album.sum(photo => points_for(seat.other(), photo))
   }
 
   now = @seen_from(at, seat)
-  if at != @passes.size - 1 or now.turn != pass.last_turn { return :points }
-  :win((@score(seat) - now.first.score) - (@score(seat.other()) - now.second.score))
+  if at != @passes.size - 1 or now.pass.turn != pass.last_turn { return :points }
+  :win(@score(seat) - @score(seat.other()) - now.lead())
 }
 
 pub fn Duel.fly(edit self, at: Int, by_first: Maneuver, by_second: Maneuver) -> Turn {

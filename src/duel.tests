@@ -1,20 +1,20 @@
 import ./computer { Skill }
 
 // A pilot with no skill picks at random.
-fn pick(now: Pass, goal: Goal, skill: Skill?, edit rng: random.Rng) -> Maneuver {
+fn pick(now: View, goal: Goal, skill: Skill?, edit rng: random.Rng) -> Maneuver {
   if skill is some(level) { return computer.choose(now, goal, level, edit rng) }
-  rng.choice(now.second.plane.options()) else panic("there's always an option")
+  rng.choice(now.own().plane.options()) else panic("there's always an option")
 }
 
-fn flown(seed: Int, player: Skill?, rival: Skill?) -> Duel {
+fn flown(seed: Int, first: Skill?, second: Skill?) -> Duel {
   var rng = random.new(seed)
   var duel = Duel(edit rng), turns = 0
   while duel.current() is some(at) {
-    now = duel.passes[at]
     turns += 1
     expect (duel.goal(at, :first) is :win(_)) == (turns == 24)
-    by_first = pick(now.swapped(), duel.goal(at, :first), player, edit rng)
-    _ = duel.fly(at, by_first, pick(now, duel.goal(at, :second), rival, edit rng))
+    by_first = pick(duel.seen_from(at, :first), duel.goal(at, :first), first, edit rng)
+    by_second = pick(duel.seen_from(at, :second), duel.goal(at, :second), second, edit rng)
+    _ = duel.fly(at, by_first, by_second)
   }
 
   expect turns == 24

@@ -7,12 +7,13 @@ import ./blunders
 import ./briefing
 import ./command
 import ./computer { Skill }
-import ./duel { Duel, Seat, Turn }
+import ./duel { Duel, Turn }
 import ./flight { Maneuver }
 import ./keyboard { Keyboard }
 import ./pager { Pager }
 import ./pilots { Names }
 import ./screen
+import ./seats { Seat }
 
 // A flying duel in which you photograph your rival inside your own rainbow.
 data Options {
@@ -111,14 +112,14 @@ fn ask(
 
   // No hint throws away points or a win, going by the asker's own total.
   claim before screen.hint(maneuver) {
-    not blunders.is_blunder(game.seen_from(at, seat).swapped(), game.goal(at, seat), maneuver)
+    not blunders.is_blunder(game.seen_from(at, seat), game.goal(at, seat), maneuver)
   }
 
   now = game.seen_from(at, seat)
   var reply: List<Text> = ["\n{screen.board(game, at, seat, names)}"]
   while pager.show(reply) {
     line = try pager.ask(question(seat, names))
-    order = command.parse(line, now.first.plane) catch mistake {
+    order = command.parse(line, now.own().plane) catch mistake {
       reply = [mistake.advice()]
       continue
     }
@@ -158,13 +159,15 @@ fn play_turn(
 
   // What it flies never throws away points or a win.
   claim before Duel.fly(by_second: flown) {
-    not blunders.is_blunder((old game).passes[at], (old game).goal(at, :second), flown)
+    not blunders.is_blunder((old game).seen_from(at, :second), (old game).goal(at, :second), flown)
   }
 
   // Both pick for the pass as it stands, and nothing is printed here that could give the pick away.
   claim before computer.choose(seen, goal, level, _) {
     computer.choose called
-      or (seen == (old game).passes[at] and goal == (old game).goal(at, :second) and level == skill)
+      or (seen == (old game).seen_from(at, :second)
+        and goal == (old game).goal(at, :second)
+        and level == skill)
   }
 
   claim before ask(shown, position, seat, names, _, _) {
@@ -178,7 +181,7 @@ fn play_turn(
   claim Duel.fly.calls.size <= 1
   claim if succeeds and result is some(turn) { Duel.fly returned turn } else { game == old game }
 
-  secret = computer.choose(game.passes[at], game.goal(at, :second), skill, edit rng)
+  secret = computer.choose(game.seen_from(at, :second), game.goal(at, :second), skill, edit rng)
   maneuver = try ask(game, at, :first, none, edit adviser, edit pager)
   game.fly(at, maneuver, secret)
 }
@@ -222,7 +225,8 @@ fn play_shared_turn(
   leader = duel.sunny_seat(at)
   secret = try ask(game, at, leader, names, edit adviser, edit pager)
   reply = try ask(game, at, leader.other(), names, edit adviser, edit pager)
-  if leader is :first { game.fly(at, secret, reply) } else { game.fly(at, reply, secret) }
+  (by_first, by_second) = leader.in_order(secret, reply)
+  game.fly(at, by_first, by_second)
 }
 
 fn is_given(option: Str) -> Bool { Env.args().any(word => word.cut('=').0 == option) }

@@ -1,5 +1,5 @@
 // The names of two people who share the keyboard, and what each seat is called.
-import ./duel { Seat }
+import ./seats { Seat }
 
 pub type Name = Text
   where 1 <= it.size <= 10 and it.bytes.all(byte => byte is 'A'..='Z' | 'a'..='z')

@@ -1,11 +1,12 @@
-// The text that the player reads before and after each turn.
+// The text that a pilot reads before and after each turn.
 import unicode/wrapping
 import ./caption
 import ./chart
-import ./duel { Duel, Photo, Seat, Turn }
+import ./duel { Duel, Photo, Turn }
 import ./flight { Maneuver, Plane }
-import ./pass { Pass }
+import ./pass
 import ./pilots { Names, label, name }
+import ./seats { Seat, View }
 import ./sky { Sky }
 
 const screen_columns = 80
@@ -20,9 +21,7 @@ pub fn board(game: Duel, at: Int, seat: Seat, names: Names?) -> Text {
 
   // The chart is of the sky that this turn's photographs will be judged under.
   claim chart.draw called
-  claim before chart.draw(sky, player, rival) {
-    sky == shown.sky and player == you and rival == them
-  }
+  claim before chart.draw(drawn, own, rival) { drawn == shown.sky and own == you and rival == them }
 
   // The title gives the side that the light comes from, and the way that the showers will drift.
   spec sun_side = shown.sky.sun.toward().name
@@ -38,14 +37,15 @@ pub fn board(game: Duel, at: Int, seat: Seat, names: Names?) -> Text {
   claim result.ends_with("{yours}{your_rain}\n{theirs}{their_rain}")
 
   now = game.seen_from(at, seat)
-  title = "Pass {at + 1} of {game.passes.size}, turn {now.turn} of {pass.last_turn}"
-  weather = "{now.sky.sun.name} sun in the {now.sky.sun.toward().name}"
-  lines: List<Text> = ["== {title}: {weather}, rain drifting {now.sky.wind.name} =="]
-    + side_by_side(chart.draw(now.sky, now.first.plane, now.second.plane), chart_columns, menu(now))
+  sky = now.pass.sky
+  title = "Pass {at + 1} of {game.passes.size}, turn {now.pass.turn} of {pass.last_turn}"
+  weather = "{sky.sun.name} sun in the {sky.sun.toward().name}"
+  lines: List<Text> = ["== {title}: {weather}, rain drifting {sky.wind.name} =="]
+    + side_by_side(chart.draw(sky, now.own().plane, now.rival().plane), chart_columns, menu(now))
     + [
       "{chart.legend}",
-      pilot_line(label(seat, names), now.first.plane, game.score(seat), now.sky),
-      pilot_line(label(seat.other(), names), now.second.plane, game.score(seat.other()), now.sky),
+      pilot_line(label(seat, names), now.own().plane, game.score(seat), sky),
+      pilot_line(label(seat.other(), names), now.rival().plane, game.score(seat.other()), sky),
     ]
   lines.join("\n")
 }
@@ -73,21 +73,21 @@ fn wrap(text: Str, columns: Int) -> List<Text> {
   wrapping.at_spaces(text, F64(columns), part => F64(part.char_count()))
 }
 
-// Lists what the player can fly. `snap` and `risk` count the rival's maneuvers against which it
+// Lists what the pilot can fly. `snap` and `risk` count the rival's maneuvers against which it
 // would take a photograph, or be photographed.
-fn menu(now: Pass) -> List<Text> {
-  replies = now.second.plane.options()
+fn menu(now: View) -> List<Text> {
+  replies = now.rival().plane.options()
   var lines: List<Text> = ["key maneuver      to  alt spd snap risk"]
-  for maneuver in now.first.plane.options() {
-    to = now.first.plane.after(maneuver)
-    takers = replies.filter_map(reply => duel.foresee(now, maneuver, reply).photo?.taker)
+  for maneuver in now.own().plane.options() {
+    to = now.own().plane.after(maneuver)
+    takers = replies.filter_map(reply => foresee(now, maneuver, reply).photo?.taker)
     lines.push(
       maneuver.key.pad_end(4)
         + maneuver.title.pad_end(14)
         + chart.cell_name(to.place()).pad_end(5)
         + "{to.altitude}   {to.speed} "
-        + tally(takers.count(taker => taker == :first))
-        + tally(takers.count(taker => taker == :second))
+        + tally(takers.count(taker => taker == now.seat))
+        + tally(takers.count(taker => taker != now.seat))
     )
   }
 
@@ -99,34 +99,44 @@ fn tally(count: Int) -> Text {
 }
 
 // Shows the ring from where a maneuver would end, and how it fares against each of the rival's.
-pub fn preview(now: Pass, maneuver: Maneuver) -> Text {
-  proved require now.first.plane.can_fly(maneuver)
+pub fn preview(now: View, maneuver: Maneuver) -> Text {
+  proved require now.own().plane.can_fly(maneuver)
 
-  // Only the player's plane is moved. The showers don't drift until after the photographs.
+  // Only the pilot's own plane is moved. The showers don't drift until after the photographs.
   claim chart.draw called
-  claim before chart.draw(sky, player, rival) {
-    sky == now.sky and player == now.first.plane.after(maneuver) and rival == now.second.plane
+  claim before chart.draw(sky, own, rival) {
+    sky == now.pass.sky and own == now.own().plane.after(maneuver) and rival == now.rival().plane
   }
 
   var outcomes: List<Text> = ["if the rival flies  alt  then"]
-  for reply in now.second.plane.options() {
-    turn = duel.foresee(now, maneuver, reply)
-    to = turn.second.plane
+  for reply in now.rival().plane.options() {
+    turn = foresee(now, maneuver, reply)
+    to = turn.move_of(now.seat.other()).plane
     outcomes.push(
       reply.title.pad_end(15)
         + chart.cell_name(to.place()).pad_end(6)
-        + "{to.altitude}   {outcome(turn)}"
+        + "{to.altitude}   {outcome(turn, now.seat)}"
     )
   }
 
-  drawn = chart.draw(now.sky, now.first.plane.after(maneuver), now.second.plane)
+  drawn = chart.draw(now.pass.sky, now.own().plane.after(maneuver), now.rival().plane)
   lines: List<Text> =
     ["== If you fly \"{maneuver.title}\" =="] + side_by_side(drawn, chart_columns, outcomes)
   lines.join("\n")
 }
 
-fn outcome(turn: Turn) -> Text {
-  if turn.photo is some(photo) { return "{name(photo.taker, none)} +{photo.framing().points}" }
+fn foresee(now: View, own: Maneuver, reply: Maneuver) -> Turn {
+  proved require now.own().plane.can_fly(own) and now.rival().plane.can_fly(reply)
+
+  (by_first, by_second) = now.seat.in_order(own, reply)
+  duel.foresee(now.pass, by_first, by_second)
+}
+
+fn outcome(turn: Turn, viewer: Seat) -> Text {
+  if turn.photo is some(photo) {
+    taker = if photo.taker == viewer { "You" } else { "Rival" }
+    return "{taker} +{photo.framing().points}"
+  }
 
   if turn.first.shot is :no_rain or turn.second.shot is :no_rain { "no rain" } else { "-" }
 }

@@ -1,6 +1,6 @@
 import random
 import ./flight { Plane }
-import ./pass { Pilot }
+import ./pass { Pass, Pilot }
 import ./sky { Shower, Sky }
 
 // The sun is in the south and the rain is in the north. The rival can only wing over, to I5.
@@ -11,22 +11,27 @@ const chase = Pass {
   second: Pilot { plane: Plane { east: 0, north: 5, altitude: 5, heading: :north, speed: 3 } },
 }
 
+const chasing = View { pass: chase, seat: :first }
+const chased = View { pass: chase, seat: :second }
+
 test "the menu counts the chances and the risks of each maneuver" {
-  expect menu(chase)[2] == "f   full throttle I8   5   3     1    -"
-  expect menu(chase.swapped())[1] == "w   wingover      I5   5   1     -    8"
+  expect menu(chasing)[2] == "f   full throttle I8   5   3     1    -"
+  expect menu(chased)[1] == "w   wingover      I5   5   1     -    8"
 }
 
-test "a preview moves the player's ring, and lists the rival's replies" {
-  lines = preview(chase, :throttle).lines().map(line => "{line}")
+test "a preview moves the pilot's own ring, and lists the rival's replies" {
+  lines = preview(chasing, :throttle).lines().map(line => "{line}")
   expect lines[2].ends_with("wingover       I5    5   You +3")
   expect lines[9].starts_with(" 8       · · · · · Y↑")
 
-  hiding = preview(chase.swapped(), :wingover)
+  hiding = preview(chased, :wingover)
   expect hiding.contains("straight       I9    5   Rival +2")
   expect hiding.contains("dive left      F8    4   -")
   dry = Pass { ..chase, sky: Sky { ..chase.sky, showers: [] } }
-  expect preview(dry, :throttle).contains("wingover       I5    5   no rain")
-  expect preview(dry.swapped(), :wingover).contains("straight       I9    5   no rain")
+  expect preview(View { ..chasing, pass: dry }, :throttle)
+    .contains("wingover       I5    5   no rain")
+  expect preview(View { ..chased, pass: dry }, :wingover)
+    .contains("straight       I9    5   no rain")
 }
 
 test "the report reveals both maneuvers, and who scored" {
@@ -80,8 +85,8 @@ fn chart_and_side(screen: Str) -> (List<Text>, List<Text>) {
 
 fn trimmed(chars: [Char]) -> Text { "{chars.map(char => "{char}").join("").trim_end()}" }
 
-fn chart_of(sky: Sky, player: Plane, rival: Plane) -> List<Text> {
-  chart.draw(sky, player, rival).map(line => "{line.trim_end()}")
+fn chart_of(sky: Sky, own: Plane, rival: Plane) -> List<Text> {
+  chart.draw(sky, own, rival).map(line => "{line.trim_end()}")
 }
 
 test "the board shows this turn's chart and the seat's menu" (
@@ -116,12 +121,14 @@ test "the board shows this turn's chart and the seat's menu" (
 test "a preview shows this turn's rain, and what each reply would score" (
   seed: Int,
   turns: TurnsFlown,
+  seat: Seat,
   pick: u8,
 ) {
-  now = partly_flown(seed, turns).passes[turns / 4]
+  game = partly_flown(seed, turns)
+  now = if seat is :first { game.passes[turns / 4] } else { game.passes[turns / 4].swapped() }
   options = now.first.plane.options()
   maneuver = options[Int(pick) % options.size]
-  (drawn, side) = chart_and_side(preview(now, maneuver))
+  (drawn, side) = chart_and_side(preview(game.seen_from(turns / 4, seat), maneuver))
   expect drawn == chart_of(now.sky, now.first.plane.after(maneuver), now.second.plane)
 
   for index, reply in now.second.plane.options() {
@@ -139,12 +146,12 @@ test "a preview shows this turn's rain, and what each reply would score" (
 
 test "two planes over one cell both say whether it's raining there" {
   rival = chase.second.plane
-  player = Plane { ..rival, altitude: each(1..=5) }
+  own = Plane { ..rival, altitude: each(1..=5) }
   wet = Sky { ..chase.sky, showers: [Shower { east: 0, north: 5, radius: 1 }] }
-  expect pilot_line("You   ", player, 0, wet).ends_with("score 0   in rain")
+  expect pilot_line("You   ", own, 0, wet).ends_with("score 0   in rain")
   expect pilot_line("Rival ", rival, 12, wet)
     == "Rival I4   heading N   speed 3   altitude 5 █████   score 12   in rain"
-  expect pilot_line("You   ", player, 0, chase.sky).ends_with("score 0")
+  expect pilot_line("You   ", own, 0, chase.sky).ends_with("score 0")
   expect pilot_line("Rival ", rival, 12, chase.sky).ends_with("score 12")
 }
 
