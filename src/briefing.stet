@@ -1,7 +1,7 @@
-// What the player is told about the rules.
+// What the pilots are told about the rules.
 import ./duel
 import ./flight { Maneuver }
-import ./pilots { Names }
+import ./pilots { Lineup }
 
 pub const welcome = """
   FRAMED IN THE RAINBOW
@@ -52,17 +52,11 @@ pub fn help() -> Text {
 }
 
 // Introduces the pass at this position in the schedule.
-pub fn new_pass(at: Int, names: Names?) -> Text {
-  claim if names is some(both) {
-    result.ends_with(". {both.at(duel.sunny_seat(at))} has the sun.")
+pub fn new_pass(at: Int, lineup: Lineup) -> Text {
+  claim if lineup is :pair(names) {
+    result.ends_with(". {names.at(duel.sunny_seat(at))} has the sun.")
   }
 
   sky = if at % 2 == 0 { "A new sky" } else { "The same sky again, with places traded" }
-  seat = duel.sunny_seat(at)
-  if names is some(both) { return "{sky}. {both.at(seat)} has the sun." }
-  if seat is :first {
-    "{sky}. You have the sun at your back, so go and get the picture."
-  } else {
-    "{sky}. The rival has the sun, so hide."
-  }
+  "{sky}. {lineup.wording(duel.sunny_seat(at)).has_the_sun}"
 }

@@ -11,7 +11,7 @@ import ./duel { Duel, Turn }
 import ./flight { Maneuver }
 import ./keyboard { Keyboard }
 import ./pager { Pager }
-import ./pilots { Names }
+import ./pilots { Lineup, Names }
 import ./screen
 import ./seats { Seat }
 
@@ -23,6 +23,10 @@ data Options {
 }
 
 Options is cli.Cli { rival as "--rival", pilots as "--pilots A,B" }
+
+fn Options.lineup(self) -> Lineup {
+  if @pilots is some(names) { :pair(names) } else { :solo(@rival) }
+}
 
 // There's no other way to fly a turn or to consult the computer, so these functions' claims cover
 // them all.
@@ -55,9 +59,8 @@ claim before keyboard.hide_while(_) {
   any cli.read<Options>(_, _, _, _, _) returned options { options.pilots is not none }
 }
 
-fn question(seat: Seat, names: Names?) -> Text {
-  whose: Text = if names is some(both) { "{both.at(seat)}, your" } else { "Your" }
-  "{whose} maneuver? (or: look KEY, help, quit)"
+fn question(seat: Seat, lineup: Lineup) -> Text {
+  "{lineup.wording(seat).your} maneuver? (or: look KEY, help, quit)"
 }
 
 // Asks until this seat's pilot names a maneuver that can be flown. Returns none if the pilot
@@ -66,7 +69,7 @@ fn ask(
   game: Duel,
   at: Int,
   seat: Seat,
-  names: Names?,
+  lineup: Lineup,
   edit adviser: Adviser,
   edit pager: Pager,
 ) -> Maneuver? {
@@ -85,14 +88,14 @@ fn ask(
   // was typed at a wait.
   claim before command.parse(typed, plane) {
     last Keyboard.read_line returned some(typed)
-      and last Pager.ask(_, prompt) returned some(typed)
-      and prompt == question(seat, names)
+      and last Pager.ask(_, asked) returned some(typed)
+      and asked == question(seat, lineup)
       and plane == own.plane
   }
 
   // The pilot is only shown the pass that's being flown, and from its own seat.
   claim before screen.board(shown, position, viewer, called) {
-    shown == game and position == at and viewer == seat and called == names
+    shown == game and position == at and viewer == seat and called == lineup
   }
 
   claim before screen.preview(shown, maneuver) {
@@ -116,9 +119,10 @@ fn ask(
   }
 
   now = game.seen_from(at, seat)
-  var reply: List<Text> = ["\n{screen.board(game, at, seat, names)}"]
+  prompt = question(seat, lineup)
+  var reply: List<Text> = ["\n{screen.board(game, at, seat, lineup)}"]
   while pager.show(reply) {
-    line = try pager.ask(question(seat, names))
+    line = try pager.ask(prompt)
     order = command.parse(line, now.own().plane) catch mistake {
       reply = [mistake.advice()]
       continue
@@ -127,7 +131,7 @@ fn ask(
     reply = match order {
       :fly(maneuver) => return maneuver
       :look(maneuver) => ["\n{screen.preview(now, maneuver)}"]
-      :redraw => ["\n{screen.board(game, at, seat, names)}"]
+      :redraw => ["\n{screen.board(game, at, seat, lineup)}"]
       :hint => [screen.hint(adviser.hint(now, game.goal(at, seat)))]
       :help => briefing.help().split_text("\n\n").map(paragraph => "\n{paragraph}")
       :quit => return none
@@ -170,8 +174,8 @@ fn play_turn(
         and level == skill)
   }
 
-  claim before ask(shown, position, seat, names, _, _) {
-    shown == old game and position == at and seat == :first and names is none
+  claim before ask(shown, position, seat, lineup, _, _) {
+    shown == old game and position == at and seat == :first and lineup == :solo(skill)
   }
 
   claim never uses Console except [ask]
@@ -182,7 +186,7 @@ fn play_turn(
   claim if succeeds and result is some(turn) { Duel.fly returned turn } else { game == old game }
 
   secret = computer.choose(game.seen_from(at, :second), game.goal(at, :second), skill, edit rng)
-  maneuver = try ask(game, at, :first, none, edit adviser, edit pager)
+  maneuver = try ask(game, at, :first, :solo(skill), edit adviser, edit pager)
   game.fly(at, maneuver, secret)
 }
 
@@ -208,7 +212,7 @@ fn play_shared_turn(
 
   // Both pick for the pass as it stands, and nothing is printed here that could give a pick away.
   claim before ask(shown, position, _, called, _, _) {
-    shown == old game and position == at and called == names
+    shown == old game and position == at and called == :pair(names)
   }
 
   claim never uses Console except [ask]
@@ -223,8 +227,8 @@ fn play_shared_turn(
   claim if succeeds and result is some(turn) { Duel.fly returned turn } else { game == old game }
 
   leader = duel.sunny_seat(at)
-  secret = try ask(game, at, leader, names, edit adviser, edit pager)
-  reply = try ask(game, at, leader.other(), names, edit adviser, edit pager)
+  secret = try ask(game, at, leader, :pair(names), edit adviser, edit pager)
+  reply = try ask(game, at, leader.other(), :pair(names), edit adviser, edit pager)
   (by_first, by_second) = leader.in_order(secret, reply)
   game.fly(at, by_first, by_second)
 }
@@ -245,24 +249,23 @@ fn read_options() -> Options {
 }
 
 fn play_duel(options: Options, take keys: Keyboard) {
-  names = options.pilots
+  lineup = options.lineup()
   seed = options.seed else u64(Random.below(1_000_000))
   var rng = random.new(seed), adviser = Adviser(seed), pager = Pager(keys)
   var game = Duel(edit rng), has_new_photo = false
   var is_playing =
-    pager.show([briefing.welcome]) and (names is none or pager.show(["\n{briefing.sharing}"]))
+    pager.show([briefing.welcome]) and (lineup is :solo(_) or pager.show(["\n{briefing.sharing}"]))
   while is_playing and game.current() is some(at) {
     is_new_pass = game.passes[at].turn == 1
-    if is_new_pass and not pager.show(["\n{briefing.new_pass(at, names)}"]) { break }
+    if is_new_pass and not pager.show(["\n{briefing.new_pass(at, lineup)}"]) { break }
     if (is_new_pass or has_new_photo) and not pager.wait() { break }
-    played = if names is some(both) {
-      play_shared_turn(edit game, at, both, edit adviser, edit pager)
-    } else {
-      play_turn(edit game, at, options.rival, edit rng, edit adviser, edit pager)
+    played = match lineup {
+      :solo(skill) => play_turn(edit game, at, skill, edit rng, edit adviser, edit pager)
+      :pair(names) => play_shared_turn(edit game, at, names, edit adviser, edit pager)
     }
 
     turn = played else break
-    is_playing = pager.show(["\n{screen.report(turn, names)}"])
+    is_playing = pager.show(["\n{screen.report(turn, lineup)}"])
     has_new_photo = turn.photo is not none
   }
 
@@ -270,18 +273,18 @@ fn play_duel(options: Options, take keys: Keyboard) {
   is_over = game.current() is none
   if is_over and has_new_photo and not pager.wait() { pager.stop_waiting() }
   outcome: Text = if is_over {
-    screen.verdict(game.score(:first), game.score(:second), names)
+    screen.verdict(game.score(:first), game.score(:second), lineup)
   } else {
     "You land early."
   }
 
   farewell = "\n{outcome}\nTo fly these skies again, add --seed {seed}"
-  pager.show_ending([""] + screen.album(game.album, names) + [farewell])
+  pager.show_ending([""] + screen.album(game.album, lineup) + [farewell])
 }
 
 fn main() -> u8 {
   options = read_options() catch e { return cli.report(e) }
-  if options.pilots is not none and Terminal.is_terminal(:input) {
+  if options.lineup() is :pair(_) and Terminal.is_terminal(:input) {
     keyboard.hide_while(keys => play_duel(options, keys))
   } else {
     play_duel(options, Keyboard())

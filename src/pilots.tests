@@ -30,8 +30,10 @@ test "anything else isn't a pair of names" {
   expect Names.read(text) is none
 }
 
+fn labels(lineup: Lineup) -> List<Text> { Seat.all.map(seat => lineup.label(seat)) }
+
 test "a label is padded to the longer name and one space" {
-  expect Seat.all.map(seat => label(seat, none)) == ["You   ", "Rival "]
-  expect Seat.all.map(seat => label(seat, Names.read("Jo,Maria"))) == ["Jo    ", "Maria "]
-  expect Seat.all.map(seat => label(seat, Names.read("Ann,B"))) == ["Ann ", "B   "]
+  expect labels(:solo(:rookie)) == ["You   ", "Rival "]
+  expect labels(:pair(Names { first: "Jo", second: "Maria" })) == ["Jo    ", "Maria "]
+  expect labels(:pair(Names { first: "Ann", second: "B" })) == ["Ann ", "B   "]
 }

@@ -5,7 +5,7 @@ import ./chart
 import ./duel { Duel, Photo, Turn }
 import ./flight { Maneuver, Plane }
 import ./pass
-import ./pilots { Names, label, name }
+import ./pilots { Lineup }
 import ./seats { Seat, View }
 import ./sky { Sky }
 
@@ -14,7 +14,7 @@ const chart_columns = 39
 const print_columns = 28
 
 // The chart with the menu beside it, and the instruments below, all from this seat.
-pub fn board(game: Duel, at: Int, seat: Seat, names: Names?) -> Text {
+pub fn board(game: Duel, at: Int, seat: Seat, lineup: Lineup) -> Text {
   spec shown = game.passes[at]
   spec you = if seat is :first { shown.first.plane } else { shown.second.plane }
   spec them = if seat is :first { shown.second.plane } else { shown.first.plane }
@@ -29,9 +29,9 @@ pub fn board(game: Duel, at: Int, seat: Seat, names: Names?) -> Text {
 
   // Each pilot's line has its own instruments and its own total, and then tells of any rain that
   // its plane hides on the chart.
-  spec yours = "{chart.readout(label(seat, names), you)}   score {game.score(seat)}"
+  spec yours = "{chart.readout(lineup.label(seat), you)}   score {game.score(seat)}"
   spec other = seat.other()
-  spec theirs = "{chart.readout(label(other, names), them)}   score {game.score(other)}"
+  spec theirs = "{chart.readout(lineup.label(other), them)}   score {game.score(other)}"
   spec your_rain = if shown.sky.is_raining(you.place()) { "   in rain" } else { "" }
   spec their_rain = if shown.sky.is_raining(them.place()) { "   in rain" } else { "" }
   claim result.ends_with("{yours}{your_rain}\n{theirs}{their_rain}")
@@ -44,8 +44,8 @@ pub fn board(game: Duel, at: Int, seat: Seat, names: Names?) -> Text {
     + side_by_side(chart.draw(sky, now.own().plane, now.rival().plane), chart_columns, menu(now))
     + [
       "{chart.legend}",
-      pilot_line(label(seat, names), now.own().plane, game.score(seat), sky),
-      pilot_line(label(seat.other(), names), now.rival().plane, game.score(seat.other()), sky),
+      pilot_line(lineup.label(seat), now.own().plane, game.score(seat), sky),
+      pilot_line(lineup.label(seat.other()), now.rival().plane, game.score(seat.other()), sky),
     ]
   lines.join("\n")
 }
@@ -146,60 +146,46 @@ pub fn hint(maneuver: Maneuver) -> Text {
 }
 
 // Reveals both maneuvers, and says what the cameras saw.
-pub fn report(turn: Turn, names: Names?) -> Text {
-  var lines: List<Text> = [flown(:first, turn.first, names), flown(:second, turn.second, names)]
+pub fn report(turn: Turn, lineup: Lineup) -> Text {
+  var lines: List<Text> = [flown(:first, turn.first, lineup), flown(:second, turn.second, lineup)]
   if turn.photo is some(photo) {
-    who: Text = if names is some(both) {
-      "{both.at(photo.taker)} photographs {both.at(photo.taker.other())}"
-    } else if photo.taker is :first {
-      "You photograph the rival"
-    } else {
-      "The rival photographs you"
-    }
-
+    who = lineup.wording(photo.taker).photographs
     worth = photo.framing().points.with_noun("point", "points")
     backdrop = "against the rain at {chart.cell_name(photo.rain)}"
     lines += wrap("CLICK! {who} {backdrop}: a {photo.framing().title}, {worth}.", screen_columns)
     words = wrap("\"{caption.words(photo)}\"", screen_columns - print_columns)
     lines += side_by_side(caption.print(photo), print_columns, ["", "", ""] + words)
   } else {
-    lines.push(miss(turn, names))
+    lines.push(miss(turn, lineup))
   }
 
   lines.join("\n")
 }
 
-fn flown(seat: Seat, move: duel.Move, names: Names?) -> Text {
+fn flown(seat: Seat, move: duel.Move, lineup: Lineup) -> Text {
   place = chart.cell_name(move.plane.place())
-  "{name(seat, names)}: {move.maneuver.title}, to {place} at altitude {move.plane.altitude}."
+  name = lineup.wording(seat).name
+  "{name}: {move.maneuver.title}, to {place} at altitude {move.plane.altitude}."
 }
 
-fn miss(turn: Turn, names: Names?) -> Text {
-  if turn.first.shot is :no_rain { return dry_miss(:first, names) }
-  if turn.second.shot is :no_rain { return dry_miss(:second, names) }
+fn miss(turn: Turn, lineup: Lineup) -> Text {
+  if turn.first.shot is :no_rain { return dry_miss(:first, lineup) }
+  if turn.second.shot is :no_rain { return dry_miss(:second, lineup) }
   "No photograph. Neither of you was in the other's ring."
 }
 
-fn dry_miss(taker: Seat, names: Names?) -> Text {
-  who: Text = if names is some(both) {
-    "{both.at(taker.other())} was in {both.at(taker)}'s"
-  } else if taker is :first {
-    "The rival was in your"
-  } else {
-    "You were in the rival's"
-  }
-
-  "No photograph. {who} ring, but with no rain behind."
+fn dry_miss(taker: Seat, lineup: Lineup) -> Text {
+  "No photograph. {lineup.wording(taker).has_in_ring}, but with no rain behind."
 }
 
 // The captions of the photographs that counted, in the order that they were taken: a title, and
 // then an entry for each.
-pub fn album(photos: [Photo], names: Names?) -> List<Text> {
+pub fn album(photos: [Photo], lineup: Lineup) -> List<Text> {
   if photos.is_empty() { return ["The album is empty."] }
 
   var blocks: List<Text> = ["== The album =="]
   for photo in photos {
-    heading = "{label(photo.taker, names)}+{photo.framing().points}  {photo.sun.name.pad_end(9)}"
+    heading = "{lineup.label(photo.taker)}+{photo.framing().points}  {photo.sun.name.pad_end(9)}"
     lines = wrap(caption.words(photo), screen_columns - heading.size)
     blocks.push(heading + lines.join("\n" + " ".repeat(heading.size)))
   }
@@ -207,22 +193,26 @@ pub fn album(photos: [Photo], names: Names?) -> List<Text> {
   blocks
 }
 
-pub fn verdict(yours: Int, theirs: Int, names: Names?) -> Text {
-  claim if names is none { result.starts_with("You win") == (yours > theirs) }
-  claim if names is none { result.starts_with("The rival wins") == (yours < theirs) }
-  claim if names is some(both) and yours > theirs { result.starts_with("{both.first} wins") }
-  claim if names is some(both) and yours < theirs { result.starts_with("{both.second} wins") }
-  claim if yours == theirs { result.starts_with("It's a draw") }
-
-  if yours == theirs { return "It's a draw, {yours} all." }
-  if names is some(both) {
-    winner = both.at(if yours > theirs { :first } else { :second })
-    return "{winner} wins, {max(yours, theirs)} to {min(yours, theirs)}!"
+pub fn verdict(first_total: Int, second_total: Int, lineup: Lineup) -> Text {
+  claim if lineup is :solo(_) {
+    result.starts_with("You win") == (first_total > second_total)
   }
 
-  if yours > theirs {
-    "You win, {yours} to {theirs}!"
-  } else {
-    "The rival wins, {theirs} to {yours}."
+  claim if lineup is :solo(_) {
+    result.starts_with("The rival wins") == (first_total < second_total)
   }
+
+  claim if lineup is :pair(names) and first_total > second_total {
+    result.starts_with("{names.first} wins")
+  }
+
+  claim if lineup is :pair(names) and first_total < second_total {
+    result.starts_with("{names.second} wins")
+  }
+
+  claim if first_total == second_total { result.starts_with("It's a draw") }
+
+  if first_total == second_total { return "It's a draw, {first_total} all." }
+  winner = lineup.wording(if first_total > second_total { :first } else { :second })
+  "{winner.wins}, {max(first_total, second_total)} to {min(first_total, second_total)}{winner.cheer}"
 }

@@ -1,6 +1,7 @@
 import random
 import ./flight { Plane }
 import ./pass { Pass, Pilot }
+import ./pilots { Names }
 import ./sky { Shower, Sky }
 
 // The sun is in the south and the rain is in the north. The rival can only wing over, to I5.
@@ -10,6 +11,8 @@ const chase = Pass {
   first: Pilot { plane: Plane { east: 0, north: -2, altitude: 5, heading: :north, speed: 2 } },
   second: Pilot { plane: Plane { east: 0, north: 5, altitude: 5, heading: :north, speed: 3 } },
 }
+
+const solo = Lineup.solo(:rookie)
 
 const chasing = View { pass: chase, seat: :first }
 const chased = View { pass: chase, seat: :second }
@@ -35,7 +38,7 @@ test "a preview moves the pilot's own ring, and lists the rival's replies" {
 }
 
 test "the report reveals both maneuvers, and who scored" {
-  expect report(duel.foresee(chase, :throttle, :wingover), none) == """
+  expect report(duel.foresee(chase, :throttle, :wingover), solo) == """
     You: full throttle, to I8 at altitude 5.
     Rival: wingover, to I5 at altitude 5.
     CLICK! You photograph the rival against the rain at I3: a close-up, 3 points.
@@ -47,18 +50,18 @@ test "the report reveals both maneuvers, and who scored" {
     ░░░░'=.           .='░░░░
     ░░░░░░░'-=======-'░░░░░░░
     """
-  expect report(duel.foresee(chase.swapped(), :wingover, :wingover), none)
+  expect report(duel.foresee(chase.swapped(), :wingover, :wingover), solo)
     .contains("CLICK! The rival photographs you against the rain at I3: a long shot, 1 point.")
 }
 
 test "the report says why there's no photograph" {
   dry = Pass { ..chase, sky: Sky { ..chase.sky, showers: [] } }
-  expect report(duel.foresee(dry, :straight, :wingover), none)
+  expect report(duel.foresee(dry, :straight, :wingover), solo)
     .contains("rival was in your ring, but")
-  expect report(duel.foresee(dry.swapped(), :wingover, :straight), none)
+  expect report(duel.foresee(dry.swapped(), :wingover, :straight), solo)
     .contains("You were in the rival's")
   backlit = Pass { ..chase, sky: Sky { ..chase.sky, sun: :morning } }
-  expect report(duel.foresee(backlit, :straight, :wingover), none).contains("Neither of you")
+  expect report(duel.foresee(backlit, :straight, :wingover), solo).contains("Neither of you")
 }
 
 // Flies both planes at random, and stops partway through the duel.
@@ -96,7 +99,7 @@ test "the board shows this turn's chart and the seat's menu" (
 ) {
   game = partly_flown(seed, turns)
   now = if seat is :first { game.passes[turns / 4] } else { game.passes[turns / 4].swapped() }
-  shown = board(game, turns / 4, seat, none)
+  shown = board(game, turns / 4, seat, solo)
   expect shown.starts_with("== Pass {turns / 4 + 1} of 6, turn {turns % 4 + 1} of 4: ")
 
   (drawn, side) = chart_and_side(shown)
@@ -159,7 +162,7 @@ test "the board fits a terminal of 80 by 24" (seed: Int) {
   var rng = random.new(seed)
   game = Duel(edit rng)
   for at in 0..game.passes.size {
-    lines = board(game, at, :first, none).lines().map(line => line.char_count())
+    lines = board(game, at, :first, solo).lines().map(line => line.char_count())
     expect lines.size <= 23 and lines.all(width => width <= 80)
   }
 }
@@ -169,24 +172,26 @@ test "the album lists each photograph with its taker and its points" {
     duel.foresee(chase, :throttle, :wingover),
     duel.foresee(chase.swapped(), :wingover, :wingover),
   ]
-  expect album(turns.filter_map(turn => turn.photo), none).join("\n") == """
+  expect album(turns.filter_map(turn => turn.photo), solo).join("\n") == """
     == The album ==
     You   +3  midday   Cartwheeling on one wingtip, high in the ring, with every
                        raindrop lit.
     Rival +1  midday   Cartwheeling on one wingtip, high in the ring, with every
                        raindrop lit.
     """
-  expect album([], none) == ["The album is empty."]
+  expect album([], solo) == ["The album is empty."]
 }
 
 test "the higher score wins" {
-  expect verdict(7, 5, none) == "You win, 7 to 5!"
-  expect verdict(5, 7, none) == "The rival wins, 7 to 5."
-  expect verdict(4, 4, none) == "It's a draw, 4 all."
+  expect verdict(7, 5, solo) == "You win, 7 to 5!"
+  expect verdict(5, 7, solo) == "The rival wins, 7 to 5."
+  expect verdict(4, 4, solo) == "It's a draw, 4 all."
 }
 
-const ann_and_bob = Names { first: "Ann", second: "Bob" }
-const longest_names = Names { first: "Alexandria", second: "Maximilian" }
+fn pair(names: Str) -> Lineup { :pair(Names.read(names) else panic("those are two names")) }
+
+const ann_and_bob = pair("Ann,Bob")
+const longest_names = pair("Alexandria,Maximilian")
 
 test "names only change the two lines under the chart, and the picker's is first" (
   seed: Int,
@@ -195,12 +200,12 @@ test "names only change the two lines under the chart, and the picker's is first
 ) {
   game = partly_flown(seed, turns)
   named = board(game, turns / 4, seat, longest_names)
-  expect named.lines()[..20] == board(game, turns / 4, seat, none).lines()[..20]
+  expect named.lines()[..20] == board(game, turns / 4, seat, solo).lines()[..20]
   expect named.lines().all(line => line.char_count() <= 80)
 
-  solo = board(game, turns / 4, :first, none)
-  first = solo.lines()[20].replace("You   ", "Alexandria ")
-  second = solo.lines()[21].replace("Rival ", "Maximilian ")
+  unnamed = board(game, turns / 4, :first, solo)
+  first = unnamed.lines()[20].replace("You   ", "Alexandria ")
+  second = unnamed.lines()[21].replace("Rival ", "Maximilian ")
   expect named.lines()[20..].join("\n")
     == if seat is :first { "{first}\n{second}" } else { "{second}\n{first}" }
 }
@@ -226,13 +231,13 @@ test "a CLICK line of over 80 columns breaks at the last space that fits" {
     ("Alexandria,Maximilian", "3\npoints."),
   )
   who = names.replace(",", " photographs ")
-  expect report(duel.foresee(chase, :throttle, :wingover), Names.read(names))
+  expect report(duel.foresee(chase, :throttle, :wingover), pair(names))
     .contains("\nCLICK! {who} against the rain at I3: a close-up, {ending}\n░")
 }
 
 test "the album and the verdict name the pilots" {
   photo = duel.foresee(chase, :throttle, :wingover).photo else panic("the rival can't dodge")
-  expect album([photo], Names.read("Jo,Maximilian"))[1] == """
+  expect album([photo], pair("Jo,Maximilian"))[1] == """
     Jo         +3  midday   Cartwheeling on one wingtip, high in the ring, with
                             every raindrop lit.
     """
