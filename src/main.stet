@@ -10,23 +10,11 @@ import ./computer { Skill }
 import ./duel { Duel, Turn }
 import ./flight { Maneuver }
 import ./keyboard { Keyboard }
+import ./options { Setup }
 import ./pager { Pager }
 import ./pilots { Lineup, Names }
 import ./screen
 import ./seats { Seat }
-
-// A flying duel in which you photograph your rival inside your own rainbow.
-data Options {
-  rival: Skill = :rookie,  // the computer's skill
-  pilots: Names?,          // two people share the keyboard, as in --pilots Ann,Bob
-  seed: u64?,              // fly the same skies again
-}
-
-Options is cli.Cli { rival as "--rival", pilots as "--pilots A,B" }
-
-fn Options.lineup(self) -> Lineup {
-  if @pilots is some(names) { :pair(names) } else { :solo(@rival) }
-}
 
 // There's no other way to fly a turn or to consult the computer, so these functions' claims cover
 // them all.
@@ -39,13 +27,11 @@ claim never uses Console except [Pager.show, Pager.show_ending, Pager.ask, cli.r
 
 // The rival is the one that the player asked for, and two pilots never fly against the computer.
 claim before play_turn(skill: flown) {
-  any cli.read<Options>(_, _, _, _, _) returned options {
-    options.pilots is none and flown == options.rival
-  }
+  any options.read returned setup { setup.lineup == :solo(flown) }
 }
 
 claim before play_shared_turn(names: flying) {
-  any cli.read<Options>(_, _, _, _, _) returned options { options.pilots == flying }
+  any options.read returned setup { setup.lineup == :pair(flying) }
 }
 
 // Against the computer, the terminal's mode is never touched, so typing is shown.
@@ -56,7 +42,7 @@ claim never uses Terminal.set_input_mode except [
 ]
 
 claim before keyboard.hide_while(_) {
-  any cli.read<Options>(_, _, _, _, _) returned options { options.pilots is not none }
+  any options.read returned setup { setup.lineup is :pair(_) }
 }
 
 fn question(seat: Seat, lineup: Lineup) -> Text {
@@ -233,24 +219,9 @@ fn play_shared_turn(
   game.fly(at, by_first, by_second)
 }
 
-fn is_given(option: Str) -> Bool { Env.args().any(word => word.cut('=').0 == option) }
-
-// cli can't tell `--rival rookie` from its default. Nor would it name --pilots in its error for a
-// bad --rival, or for a stray word as in `--pilots Ann Bob`.
-fn read_options() -> Options {
-  if is_given("--pilots") and is_given("--rival") {
-    fail cli.invalid("rainbow", "--pilots can't be used with --rival")
-  }
-
-  cli.read<Options>("rainbow") catch e {
-    if e.reason is not :no_operands or not is_given("--pilots") { fail e }
-    fail cli.invalid("rainbow", "--pilots takes two names and a comma, with no spaces")
-  }
-}
-
-fn play_duel(options: Options, take keys: Keyboard) {
-  lineup = options.lineup()
-  seed = options.seed else u64(Random.below(1_000_000))
+fn play_duel(setup: Setup, take keys: Keyboard) {
+  lineup = setup.lineup
+  seed = setup.seed else u64(Random.below(1_000_000))
   var rng = random.new(seed), adviser = Adviser(seed), pager = Pager(keys)
   var game = Duel(edit rng), has_new_photo = false
   var is_playing =
@@ -283,11 +254,11 @@ fn play_duel(options: Options, take keys: Keyboard) {
 }
 
 fn main() -> u8 {
-  options = read_options() catch e { return cli.report(e) }
-  if options.lineup() is :pair(_) and Terminal.is_terminal(:input) {
-    keyboard.hide_while(keys => play_duel(options, keys))
+  setup = options.read() catch e { return cli.report(e) }
+  if setup.lineup is :pair(_) and Terminal.is_terminal(:input) {
+    keyboard.hide_while(keys => play_duel(setup, keys))
   } else {
-    play_duel(options, Keyboard())
+    play_duel(setup, Keyboard())
   }
 
   0
