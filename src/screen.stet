@@ -1,4 +1,4 @@
-// The text that a pilot reads before and after each turn.
+// The text that a pilot reads before and after each turn, and at the end.
 import unicode/wrapping
 import ./caption
 import ./chart
@@ -178,9 +178,20 @@ fn dry_miss(taker: Seat, lineup: Lineup) -> Text {
   "No photograph. {lineup.wording(taker).has_in_ring}, but with no rain behind."
 }
 
+// The album, and then the verdict unless the duel was left early.
+pub fn ending(game: Duel, lineup: Lineup, seed: u64) -> List<Text> {
+  last_word: Text = if game.current() is none {
+    verdict(game.score(:first), game.score(:second), lineup)
+  } else {
+    "You land early."
+  }
+
+  [""] + album(game.album, lineup) + ["\n{last_word}\nTo fly these skies again, add --seed {seed}"]
+}
+
 // The captions of the photographs that counted, in the order that they were taken: a title, and
 // then an entry for each.
-pub fn album(photos: [Photo], lineup: Lineup) -> List<Text> {
+fn album(photos: [Photo], lineup: Lineup) -> List<Text> {
   if photos.is_empty() { return ["The album is empty."] }
 
   var blocks: List<Text> = ["== The album =="]
@@ -193,7 +204,7 @@ pub fn album(photos: [Photo], lineup: Lineup) -> List<Text> {
   blocks
 }
 
-pub fn verdict(first_total: Int, second_total: Int, lineup: Lineup) -> Text {
+fn verdict(first_total: Int, second_total: Int, lineup: Lineup) -> Text {
   claim if lineup is :solo(_) {
     result.starts_with("You win") == (first_total > second_total)
   }
