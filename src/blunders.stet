@@ -1,4 +1,4 @@
-// Says which picks are plainly bad, for the claims that the computer and its hints never make one.
+// Says which picks are blunders, for the claims that the computer and its hints never make one.
 import ./duel { Goal }
 import ./flight { Maneuver }
 import ./pass
@@ -30,7 +30,7 @@ pub spec fn outdoes(now: View, goal: Goal, other: Maneuver, own: Maneuver) -> Bo
     }
 }
 
-pub spec fn is_plainly_worse(now: View, goal: Goal, own: Maneuver) -> Bool {
+pub spec fn is_outdone(now: View, goal: Goal, own: Maneuver) -> Bool {
   any other in now.own().plane.options() { outdoes(now, goal, other, own) }
 }
 
@@ -47,7 +47,7 @@ pub spec fn risks_sure_win(now: View, goal: Goal, own: Maneuver) -> Bool {
 // On a pass's last turn, the pick throws away points, a better result or a sure win.
 pub spec fn is_blunder(now: View, goal: Goal, own: Maneuver) -> Bool {
   now.pass.turn == pass.last_turn
-    and (is_plainly_worse(now, :points, own)
-      or is_plainly_worse(now, goal, own)
+    and (is_outdone(now, :points, own)
+      or is_outdone(now, goal, own)
       or risks_sure_win(now, goal, own))
 }

@@ -84,9 +84,9 @@ pub fn choose(now: View, goal: Goal, skill: Skill, edit rng: random.Rng) -> Mane
   claim now.own().plane.can_fly(result)
   claim result.slowest <= now.own().plane.speed <= result.fastest
 
-  // No other maneuver is plainly better, by its own reckoning or by the rules.
+  // No other maneuver outdoes it, by its own reckoning or by the rules.
   claim any row, own in now.own().plane.options() {
-    own == result and not weigh_pairs(now, skill.foresight).is_beaten(row)
+    own == result and not weigh_pairs(now, skill.foresight).is_outdone(row)
   }
 
   claim not blunders.is_blunder(now, goal, result)
@@ -100,18 +100,16 @@ pub fn choose(now: View, goal: Goal, skill: Skill, edit rng: random.Rng) -> Mane
 
   prove if now.pass.turn == pass.last_turn { holds_outcomes(outcomes, now, goal) }
 
-  // A maneuver that's beaten on points is beaten or matched on results, so some are unbeaten in
+  // A maneuver that's outdone on points is outdone or matched on results, so some contend in
   // both.
   row = mixing.solve(outcomes, points, close_rehearsals).draw(edit rng)
   choice = now.own().plane.options()[row]
-  prove if now.pass.turn == pass.last_turn {
-    not blunders.is_plainly_worse(now, :points, choice)
-  } by {
-    unbeaten_is_sound(now, :points, points, row)
+  prove if now.pass.turn == pass.last_turn { not blunders.is_outdone(now, :points, choice) } by {
+    contender_is_sound(now, :points, points, row)
   }
 
-  prove if now.pass.turn == pass.last_turn { not blunders.is_plainly_worse(now, goal, choice) } by {
-    unbeaten_is_sound(now, goal, outcomes, row)
+  prove if now.pass.turn == pass.last_turn { not blunders.is_outdone(now, goal, choice) } by {
+    contender_is_sound(now, goal, outcomes, row)
   }
 
   choice
@@ -128,8 +126,8 @@ spec fn holds_outcomes(payoffs: Payoffs, now: View, goal: Goal) -> Bool {
     }
 }
 
-// In such a table, an unbeaten row is a maneuver that no other outdoes.
-proof fn unbeaten_is_sound(now: View, goal: Goal, payoffs: Payoffs, row: Int) {
-  require holds_outcomes(payoffs, now, goal) and mixing.is_unbeaten(payoffs, row)
-  claim not blunders.is_plainly_worse(now, goal, now.own().plane.options()[row])
+// In such a table, a contender is a maneuver that no other outdoes.
+proof fn contender_is_sound(now: View, goal: Goal, payoffs: Payoffs, row: Int) {
+  require holds_outcomes(payoffs, now, goal) and mixing.is_contender(payoffs, row)
+  claim not blunders.is_outdone(now, goal, now.own().plane.options()[row])
 }

@@ -10,19 +10,20 @@ pub data Payoffs { rows: List<List<Int>>, column_count: Size }
   where rows.size >= 1 and column_count >= 1 and rows.all(row => row.size == column_count)
 
 // One row does as well as the other whichever column is picked, and better for some.
-pub spec fn beats(one: [Int], other: [Int]) -> Bool {
+pub spec fn outdoes(one: [Int], other: [Int]) -> Bool {
   one.size == other.size
     and (every column in 0..one.size { one[column] >= other[column] })
     and any column in 0..one.size { one[column] > other[column] }
 }
 
-pub spec fn is_unbeaten(payoffs: Payoffs, row: Int) -> Bool {
+// A contender is a row that no other outdoes.
+pub spec fn is_contender(payoffs: Payoffs, row: Int) -> Bool {
   0 <= row < payoffs.rows.size
-    and every other in payoffs.rows { not beats(other, payoffs.rows[row]) }
+    and every other in payoffs.rows { not outdoes(other, payoffs.rows[row]) }
 }
 
-pub fn Payoffs.is_beaten(self, row: Int) -> Bool {
-  claim result == any other in @rows { beats(other, @rows[row]) }
+pub fn Payoffs.is_outdone(self, row: Int) -> Bool {
+  claim result == any other in @rows { outdoes(other, @rows[row]) }
 
   own = @rows[row]
   @rows.any(other => {
@@ -101,19 +102,19 @@ pub fn value(payoffs: Payoffs, rehearsals: Int) -> Int {
 pub data Mix { weights: List<Size> }
 
 // Plays for `payoffs`, or for `tiebreak` if the rows that contend are all alike in `payoffs`. A row
-// that's beaten in either has no chance, so some row has to be unbeaten in both.
+// that's outdone in either has no chance, so some row has to contend in both.
 pub fn solve(payoffs: Payoffs, tiebreak: Payoffs, rehearsals: Int) -> Mix {
   require tiebreak.rows.size == payoffs.rows.size
   claim result.weights.size == payoffs.rows.size
   claim every row, weight in result.weights {
-    weight == 0 or (is_unbeaten(payoffs, row) and is_unbeaten(tiebreak, row))
+    weight == 0 or (is_contender(payoffs, row) and is_contender(tiebreak, row))
   }
 
   // Rehearsals are slow to drop a row that only just loses to another, and keep one that only loses
-  // to a poor reply. So beaten rows sit out.
+  // to a poor reply. So outdone rows sit out.
   contenders = List
     .filled_by(payoffs.rows.size, row => row)
-    .filter(row => not (payoffs.is_beaten(row) or tiebreak.is_beaten(row)))
+    .filter(row => not (payoffs.is_outdone(row) or tiebreak.is_outdone(row)))
   is_tied = contenders.all(row => payoffs.rows[row] == payoffs.rows[contenders[0]])
   played = if is_tied { tiebreak } else { payoffs }
   odds = rehearse(Payoffs { ..played, rows: contenders.map(row => played.rows[row]) }, rehearsals)

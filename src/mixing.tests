@@ -53,8 +53,8 @@ test "no reply takes the mix far below the best possible" (cells: [[Payoff; 4]; 
 
 test "small differences beside large ones don't mislead it" {
   expect_near_best([[0, 0, 0, 0], [0, 0, -293, 2], [3, 2, 191, 1], [0, 0, 0, 0], [0, 0, 0, 0]])
-  beaten: [Payoff; 4] = [0, 0, -294, 0]
-  expect_near_best([beaten, beaten, [1, 1, -293, 1], [0, -172, 0, 0], beaten])
+  outdone: [Payoff; 4] = [0, 0, -294, 0]
+  expect_near_best([outdone, outdone, [1, 1, -293, 1], [0, -172, 0, 0], outdone])
 }
 
 // With so few payoffs, rows often tie against some replies, or against all.
