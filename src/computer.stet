@@ -3,7 +3,7 @@ import random
 import ./blunders
 import ./duel { Goal }
 import ./flight { Maneuver }
-import ./mixing { Payoffs }
+import ./mixing { Mix, Payoffs }
 import ./pass
 import ./seats { View }
 
@@ -19,6 +19,30 @@ const one_point = 100
 // The choice at hand is worked out closely, and the many that might follow it only roughly.
 const close_rehearsals = 500
 const rough_rehearsals = 20
+
+pub fn choose(now: View, goal: Goal, skill: Skill, edit rng: random.Rng) -> Maneuver uses nothing {
+  require not now.pass.is_over()
+  require goal is :points or now.pass.turn == pass.last_turn
+  claim now.own().plane.can_fly(result)
+  claim result.slowest <= now.own().plane.speed <= result.fastest
+
+  // No other maneuver outdoes it, by its own reckoning or by the rules.
+  claim any row, own in now.own().plane.options() {
+    own == result and not weigh_pairs(now, skill.foresight).is_outdone(row)
+  }
+
+  claim not blunders.is_blunder(now, goal, result)
+
+  points = weigh_pairs(now, skill.foresight)
+  mix = match goal {
+    :points => mixing.solve(points, close_rehearsals)
+    :win(earlier_lead) => solve_last_turn(weigh_results(points, earlier_lead), points)
+  }
+
+  row = mix.draw(edit rng)
+  proof contender_is_no_blunder(now, goal, points, row)
+  now.own().plane.options()[row]
+}
 
 // Weighs every pair of maneuvers. The rows are the pilot's own options, and the columns its
 // rival's.
@@ -78,41 +102,18 @@ fn weigh_results(points: Payoffs, earlier_lead: Int) -> Payoffs {
   }
 }
 
-pub fn choose(now: View, goal: Goal, skill: Skill, edit rng: random.Rng) -> Maneuver uses nothing {
-  require not now.pass.is_over()
-  require goal is :points or now.pass.turn == pass.last_turn
-  claim now.own().plane.can_fly(result)
-  claim result.slowest <= now.own().plane.speed <= result.fastest
-
-  // No other maneuver outdoes it, by its own reckoning or by the rules.
-  claim any row, own in now.own().plane.options() {
-    own == result and not weigh_pairs(now, skill.foresight).is_outdone(row)
+// Plays for the result, or for points if the best maneuvers all have the same results.
+fn solve_last_turn(results: Payoffs, points: Payoffs) -> Mix {
+  require results.rows.size == points.rows.size
+  claim result.weights.size == points.rows.size
+  claim every row, weight in result.weights {
+    weight == 0 or (mixing.is_contender(results, row) and mixing.is_contender(points, row))
   }
 
-  claim not blunders.is_blunder(now, goal, result)
-
-  points = weigh_pairs(now, skill.foresight)
-  outcomes = if goal is :win(earlier_lead) {
-    weigh_results(points, earlier_lead)
-  } else {
-    copy points
-  }
-
-  prove if now.pass.turn == pass.last_turn { holds_outcomes(outcomes, now, goal) }
-
-  // A maneuver that's outdone on points is outdone or matched on results, so some contend in
-  // both.
-  row = mixing.solve(outcomes, points, close_rehearsals).draw(edit rng)
-  choice = now.own().plane.options()[row]
-  prove if now.pass.turn == pass.last_turn { not blunders.is_outdone(now, :points, choice) } by {
-    contender_is_sound(now, :points, points, row)
-  }
-
-  prove if now.pass.turn == pass.last_turn { not blunders.is_outdone(now, goal, choice) } by {
-    contender_is_sound(now, goal, outcomes, row)
-  }
-
-  choice
+  // A maneuver that's outdone on points is outdone or matched on results, so some are always left.
+  best = results.contenders().filter(row => not points.is_outdone(row))
+  are_alike = best.all(row => results.rows[row] == results.rows[best[0]])
+  mixing.solve_among(if are_alike { points } else { results }, best, close_rehearsals)
 }
 
 // Each payoff is what its pair of maneuvers comes to by the rules.
@@ -126,7 +127,21 @@ spec fn holds_outcomes(payoffs: Payoffs, now: View, goal: Goal) -> Bool {
     }
 }
 
-// In such a table, a contender is a maneuver that no other outdoes.
+// A row that contends on points, and on results if it's flown to win, throws nothing away.
+proof fn contender_is_no_blunder(now: View, goal: Goal, points: Payoffs, row: Int) {
+  require points.rows.size == now.own().plane.options().size and mixing.is_contender(points, row)
+  require if now.pass.turn == pass.last_turn { holds_outcomes(points, now, :points) }
+  require if goal is :win(lead) { mixing.is_contender(weigh_results(points, lead), row) }
+  claim not blunders.is_blunder(now, goal, now.own().plane.options()[row])
+
+  if now.pass.turn != pass.last_turn { return }
+  contender_is_sound(now, :points, points, row)
+  if goal is :win(lead) {
+    contender_is_sound(now, goal, weigh_results(points, lead), row)
+  }
+}
+
+// In a table of outcomes, a contender is a maneuver that no other outdoes.
 proof fn contender_is_sound(now: View, goal: Goal, payoffs: Payoffs, row: Int) {
   require holds_outcomes(payoffs, now, goal) and mixing.is_contender(payoffs, row)
   claim not blunders.is_outdone(now, goal, now.own().plane.options()[row])

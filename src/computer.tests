@@ -121,6 +121,14 @@ test "on the duel's last turn, no reply gets a much better result than it should
   }
 }
 
+test "on the duel's last turn, points set the odds only if the best results are all alike" {
+  points = Payoffs { rows: [[300, 0], [0, 100], [900, -1], [0, 0]], column_count: 2 }
+  alike = Payoffs { ..points, rows: [[1, 1], [1, 1], [1, 0], [1, 1]] }
+  expect solve_last_turn(alike, points).weights == [25, 75, 0, 0]
+  unlike = Payoffs { ..points, rows: [[1, 0], [0, 1], [1, -1], [0, 0]] }
+  expect solve_last_turn(unlike, points).weights == [50, 50, 0, 0]
+}
+
 test "once the result is settled, it plays just as it would for points" (
   seed: Int,
   has_sun: Bool,

@@ -32,6 +32,12 @@ pub fn Payoffs.is_outdone(self, row: Int) -> Bool {
   })
 }
 
+pub fn Payoffs.contenders(self) -> List<Int> {
+  claim every row in result { is_contender(self, row) }
+
+  List.filled_by(@rows.size, row => row).filter(row => not @is_outdone(row))
+}
+
 // One side of the rehearsals. `regrets` says how much more each choice would have won so far.
 type Learner { regrets: List<F64>, odds: List<F64> }
 
@@ -101,26 +107,24 @@ pub fn value(payoffs: Payoffs, rehearsals: Int) -> Int {
 // The odds of each row, in whole percents, so they may not add up to exactly 100.
 pub data Mix { weights: List<Size> }
 
-// Plays for `payoffs`, or for `tiebreak` if the rows that contend are all alike in `payoffs`. A row
-// that's outdone in either has no chance, so some row has to contend in both.
-pub fn solve(payoffs: Payoffs, tiebreak: Payoffs, rehearsals: Int) -> Mix {
-  require tiebreak.rows.size == payoffs.rows.size
+// Rehearsals are slow to drop a row that only just loses to another, and keep one that only loses
+// to a poor reply. So the rows that are outdone sit out.
+pub fn solve(payoffs: Payoffs, rehearsals: Int) -> Mix {
   claim result.weights.size == payoffs.rows.size
-  claim every row, weight in result.weights {
-    weight == 0 or (is_contender(payoffs, row) and is_contender(tiebreak, row))
-  }
+  claim every row, weight in result.weights { weight == 0 or is_contender(payoffs, row) }
 
-  // Rehearsals are slow to drop a row that only just loses to another, and keep one that only loses
-  // to a poor reply. So outdone rows sit out.
-  contenders = List
-    .filled_by(payoffs.rows.size, row => row)
-    .filter(row => not (payoffs.is_outdone(row) or tiebreak.is_outdone(row)))
-  is_tied = contenders.all(row => payoffs.rows[row] == payoffs.rows[contenders[0]])
-  played = if is_tied { tiebreak } else { payoffs }
-  odds = rehearse(Payoffs { ..played, rows: contenders.map(row => played.rows[row]) }, rehearsals)
+  solve_among(payoffs, payoffs.contenders(), rehearsals)
+}
+
+// Gives all of the odds to the `allowed` rows, of which there has to be at least one.
+pub fn solve_among(payoffs: Payoffs, allowed: [Int], rehearsals: Int) -> Mix {
+  claim result.weights.size == payoffs.rows.size
+  claim every row, weight in result.weights { weight == 0 or allowed.has(row) }
+
+  odds = rehearse(Payoffs { ..payoffs, rows: allowed.map(row => payoffs.rows[row]) }, rehearsals)
   Mix {
     weights: List.filled_by(payoffs.rows.size, row => {
-      if contenders.find(row) is some(at) { percent(odds[at]) } else { 0 }
+      if allowed.find(row) is some(at) { percent(odds[at]) } else { 0 }
     }),
   }
 }

@@ -1,10 +1,8 @@
 fn game(rows: List<List<Int>>) -> Payoffs { Payoffs { column_count: rows[0].size, rows } }
 
-fn solve_alone(payoffs: Payoffs, rehearsals: Int) -> Mix { solve(payoffs, payoffs, rehearsals) }
-
 // Each row's odds, to the nearest 5 percent.
 fn odds(rows: List<List<Int>>) -> List<Int> {
-  weights = solve_alone(game(rows), 500).weights
+  weights = solve(game(rows), 500).weights
   weights.map(weight => (weight * 40 / weights.sum() + 1) / 2 * 5)
 }
 
@@ -19,10 +17,8 @@ test "rows that are equally good are equally likely" {
   expect odds([[0, 0], [0, 0], [-1, -1], [0, 0], [0, 0]]) == [25, 25, 0, 25, 25]
 }
 
-test "the tiebreak sets the odds only if the best rows are alike without it" {
-  tiebreak = game([[300, 0], [0, 100], [900, -1], [0, 0]])
-  expect solve(game([[1, 1], [1, 1], [1, 0], [1, 1]]), tiebreak, 500).weights == [25, 75, 0, 0]
-  expect solve(game([[1, 0], [0, 1], [1, -1], [0, 0]]), tiebreak, 500).weights == [50, 50, 0, 0]
+test "a row that isn't allowed has no chance, however good it is" {
+  expect solve_among(game([[300, 0], [900, 900], [0, 100]]), [0, 2], 500).weights == [25, 0, 75]
 }
 
 test "the value is what the mix wins on average" {
@@ -39,7 +35,7 @@ fn game_of(cells: [[Payoff; 4]; 5]) -> Payoffs {
 fn expect_near_best(cells: [[Payoff; 4]; 5]) {
   theirs = game([0, 1, 2, 3].map(column => cells.map(row => -Int(row[column]))))
   best = -value(theirs, 500)
-  weights = solve_alone(game_of(cells), 500).weights
+  weights = solve(game_of(cells), 500).weights
   for column in 0..4 {
     var won = 0
     for row, weight in weights { won += weight * cells[row][column] }
@@ -66,7 +62,7 @@ test "a row has no chance if another outdoes it, and the same chance as one that
 ) {
   coarse_game = game(coarse.map(row => row.map(cell => 100 * cell)))
   for (payoffs, rehearsals) in [(game_of(fine), 200), (coarse_game, 500)] {
-    weights = solve_alone(payoffs, rehearsals).weights
+    weights = solve(payoffs, rehearsals).weights
     for row, own in payoffs.rows {
       for at, other in payoffs.rows {
         if other == own {
