@@ -8,15 +8,13 @@ import sockets
 import system { Stdout }
 import tasks
 import unix { SignalKind, Terminal }
+import ./line_editor { Key, LineEditor }
 
-// While typing is hidden, `line` is the one that's being typed, and `entered` has the finished ones
-// that haven't been asked for yet, with none for the end of the input.
+// The editor is only used while typing is hidden.
 pub type Keyboard {
   input: io.Reader,
   pub readonly is_hidden: Bool,
-  line: List<u8> = [],
-  previous: Key = :enter,
-  entered: Deque<List<u8>?> = Deque(),
+  editor: LineEditor = LineEditor(),
 }
 
 pub fn Keyboard.new() -> Keyboard { Keyboard { input: io.stdin(), is_hidden: false } }
@@ -65,20 +63,6 @@ fn suspend() {
   hide()
 }
 
-type Key = enter | backspace | erase_word | erase_line | end | signal(SignalKind) | suspend | other
-
-table key_for(byte: u8) -> Key {
-  '\r' or '\n' => :enter
-  0x7f or 0x08 => :backspace
-  0x17         => :erase_word     // Ctrl-W
-  0x15         => :erase_line     // Ctrl-U
-  0x04         => :end            // Ctrl-D
-  0x03         => :signal(:int)   // Ctrl-C
-  0x1c         => :signal(:quit)  // Ctrl-backslash
-  0x1a         => :suspend        // Ctrl-Z
-  else         => :other
-}
-
 // Returns none at the end of the input.
 pub fn Keyboard.read_line(edit self) -> List<u8>? {
   claim never uses Console
@@ -91,12 +75,12 @@ pub fn Keyboard.read_line(edit self) -> List<u8>? {
 
   if not @is_hidden { return @input.read_line() }
 
-  while @entered.is_empty() {
+  while not @editor.has_entry() {
     key = try @read_key()
     if key is :signal(signal) { stop(signal) }
   }
 
-  try @entered.pop_front()
+  @editor.take_entry()
 }
 
 // Writes to standard output while typing is hidden. Ctrl-C is then only a key, so the keys are read
@@ -136,34 +120,7 @@ fn Keyboard.read_key(edit self) -> Key? {
   if @input.fill(1) == 0 { return none }
   byte = @input.buffered()[0]
   @input.skip(1)
-  key = key_for(byte)
-  match key {
-    :enter => @entered.push_back(replace(edit @line, []))
-    :backspace => @line.truncate(last_char_start(@line))
-    :erase_word => @line.truncate(last_word_start(@line))
-    :erase_line => @line.clear()
-    :end => if @line.is_empty() or @previous is :end { @entered.push_back(none) }
-    :signal(_) => {}
-    :suspend => {
-      @line.clear()
-      suspend()
-    }
-    :other => @line.push(byte)
-  }
-
-  @previous = key
+  key = @editor.press(byte)
+  if key is :suspend { suspend() }
   key
-}
-
-// In UTF-8, a byte from 0x80 to 0xbf continues a character.
-fn last_char_start(line: [u8]) -> Size {
-  line.find_last_where(byte => byte is not 0x80..=0xbf) else 0
-}
-
-fn last_word_start(line: [u8]) -> Size {
-  if line.trim_end().find_last_where(byte => byte.is_space()) is some(space) {
-    space + 1
-  } else {
-    0
-  }
 }
