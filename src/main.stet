@@ -8,6 +8,7 @@ import ./duel { Duel }
 import ./keyboard { Keyboard }
 import ./options { Setup }
 import ./pager { Pager }
+import ./printer
 import ./prompter { Prompter }
 import ./screen
 import ./session { Session }
@@ -18,8 +19,10 @@ claim never uses Duel.fly except [Session.play_solo_turn, Session.play_shared_tu
 claim never uses computer.choose except [Session.play_solo_turn, Adviser.hint]
 claim never uses Adviser.hint except [Prompter.ask]
 
-// All of the duel's text goes through the pager, which has to count every row.
+// All of the duel's text goes through the pager, which has to count every row, and then through the
+// printer, which mustn't keep the game from seeing Ctrl-C.
 claim never uses Console except [Pager.show, Pager.show_ending, Pager.ask, cli.read, cli.report]
+claim never uses Console except [printer.print, cli.read, cli.report]
 
 // The rival is the one that the player asked for, and two pilots never fly against the computer.
 claim before Session.play_solo_turn(skill: flown) {
@@ -39,7 +42,7 @@ claim before Prompter.ask(prompter, _, _, _) {
 claim never uses Terminal.set_input_mode except [
   keyboard.hide_while,
   Keyboard.read_line,
-  Keyboard.write,
+  Keyboard.watch_for_signal,
 ]
 
 claim before keyboard.hide_while(_) {

@@ -1,10 +1,11 @@
-// Prints the game's text and reads the player's lines. At a terminal, it waits for Enter wherever a
+// Prints the game's text and reads the pilots' lines. At a terminal, it waits for Enter wherever a
 // line would otherwise scroll off unread.
 //
 // Text comes in blocks, which a wait never splits. A block may begin with a blank line.
 import unix { Terminal }
 import ./command
 import ./keyboard { Keyboard }
+import ./printer
 
 // A board just fits, with its prompt and the line that's typed.
 const least_height = 24
@@ -67,17 +68,7 @@ fn Pager.make_room(edit self, block: Str, footer: Footer) -> Bool {
 }
 
 fn Pager.print(edit self, block: Str) {
-  // While typing is hidden, only the game can act on Ctrl-C or a signal. Console.print would keep
-  // it from that for as long as the output goes unread.
-  claim if old @keyboard.is_hidden { Console.print never called }
-
-  // While typing is hidden, the terminal doesn't go back to the left margin by itself.
-  if @keyboard.is_hidden {
-    @keyboard.write("{block}\n".replace("\n", "\r\n"))
-  } else {
-    Console.print(block)
-  }
-
+  printer.print(block, edit @keyboard)
   @unread = @unread_after(block)
 }
 
