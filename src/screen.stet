@@ -80,14 +80,14 @@ fn menu(now: View) -> List<Text> {
   var lines: List<Text> = ["key maneuver      to  alt spd snap risk"]
   for maneuver in now.own().plane.options() {
     to = now.own().plane.after(maneuver)
-    takers = replies.filter_map(reply => foresee(now, maneuver, reply).photo?.taker)
+    gains = replies.map(reply => now.after(maneuver, reply).lead() - now.lead())
     lines.push(
       maneuver.key.pad_end(4)
         + maneuver.title.pad_end(14)
         + chart.cell_name(to.place()).pad_end(5)
         + "{to.altitude}   {to.speed} "
-        + tally(takers.count(taker => taker == now.seat))
-        + tally(takers.count(taker => taker != now.seat))
+        + tally(gains.count(gain => gain > 0))
+        + tally(gains.count(gain => gain < 0))
     )
   }
 
@@ -110,7 +110,8 @@ pub fn preview(now: View, maneuver: Maneuver) -> Text {
 
   var outcomes: List<Text> = ["if the rival flies  alt  then"]
   for reply in now.rival().plane.options() {
-    turn = foresee(now, maneuver, reply)
+    (by_first, by_second) = now.seat.in_order(maneuver, reply)
+    turn = duel.foresee(now.pass, by_first, by_second)
     to = turn.move_of(now.seat.other()).plane
     outcomes.push(
       reply.title.pad_end(15)
@@ -123,13 +124,6 @@ pub fn preview(now: View, maneuver: Maneuver) -> Text {
   lines: List<Text> =
     ["== If you fly \"{maneuver.title}\" =="] + side_by_side(drawn, chart_columns, outcomes)
   lines.join("\n")
-}
-
-fn foresee(now: View, own: Maneuver, reply: Maneuver) -> Turn {
-  proved require now.own().plane.can_fly(own) and now.rival().plane.can_fly(reply)
-
-  (by_first, by_second) = now.seat.in_order(own, reply)
-  duel.foresee(now.pass, by_first, by_second)
 }
 
 fn outcome(turn: Turn, viewer: Seat) -> Text {
